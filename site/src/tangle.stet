@@ -1,0 +1,65 @@
+// Follows hooks from one piece of scrap to the next. Pieces are known here only by their numbers.
+
+// A hook pulls one way: when `from` goes up, `to` goes with it.
+pub data Hook { from: Int, to: Int }
+
+// Everything that comes up with `start`, nearest first.
+pub fn reachable(hooks: [Hook], start: Int) -> List<Int> {
+  claim result.size > 0 and result[0] == start
+
+  // Nothing is counted twice, even where the hooks form a loop.
+  claim has_no_repeats(result)
+
+  // Nothing that's hooked on is left behind.
+  claim every hook in hooks {
+    if result.has(hook.from) { result.has(hook.to) }
+  }
+
+  // Nothing comes up unless it hangs from something that's already coming.
+  claim every at in 1..result.size { hangs_from_earlier(hooks, result, at) }
+
+  var found: List<Int> = [start], followed = 0
+  while followed < found.size {
+    invariant every hook in hooks {
+      if found[..followed].has(hook.from) { found.has(hook.to) }
+    }
+
+    piece = found[followed]
+    for at, hook in hooks {
+      invariant every other in hooks {
+        if found[..followed].has(other.from) { found.has(other.to) }
+      }
+
+      invariant every other in hooks[..at] {
+        if other.from == piece { found.has(other.to) }
+      }
+
+      invariant followed < found.size and found[followed] == piece
+
+      if hook.from == piece and not found.has(hook.to) { found.push(hook.to) }
+    }
+
+    followed += 1
+  }
+
+  found
+}
+
+pub spec fn has_no_repeats(pieces: [Int]) -> Bool {
+  every later in 0..pieces.size {
+    every earlier in 0..later { pieces[earlier] != pieces[later] }
+  }
+}
+
+spec fn hangs_from_earlier(hooks: [Hook], pieces: [Int], at: Int) -> Bool {
+  require 0 <= at < pieces.size
+
+  any earlier in 0..at { hooks.has(Hook { from: pieces[earlier], to: pieces[at] }) }
+}
+
+// However long a chain of hooks is, its far end comes up with its near end.
+pub proof fn whole_chain_comes_up(hooks: [Hook], chain: [Int]) {
+  require chain.size > 0
+  require every at in 1..chain.size { hooks.has(Hook { from: chain[at - 1], to: chain[at] }) }
+  claim every at in 0..chain.size { reachable(hooks, chain[0]).has(chain[at]) }
+}
