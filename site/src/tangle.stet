@@ -3,8 +3,9 @@
 // A hook pulls one way: when `from` goes up, `to` goes with it.
 pub data Hook { from: Int, to: Int }
 
-// Everything that comes up with `start`, nearest first.
+// Everything that comes up with `start`. Each piece is listed after one that it hangs from.
 pub fn reachable(hooks: [Hook], start: Int) -> List<Int> {
+  claim terminates
   claim result.size > 0 and result[0] == start
 
   // Nothing is counted twice, even where the hooks form a loop.
@@ -18,31 +19,16 @@ pub fn reachable(hooks: [Hook], start: Int) -> List<Int> {
   // Nothing comes up unless it hangs from something that's already coming.
   claim every at in 1..result.size { hangs_from_earlier(hooks, result, at) }
 
-  var found: List<Int> = [start], followed = 0
-  while followed < found.size {
-    invariant every hook in hooks {
-      if found[..followed].has(hook.from) { found.has(hook.to) }
-    }
+  var found: List<Int> = [start], unfollowed: List<Hook> = hooks
+  loop {
+    invariant every hook in hooks { unfollowed.has(hook) or found.has(hook.to) }
+    invariant every hook in unfollowed { hooks.has(hook) }
+    decreases unfollowed.size
 
-    piece = found[followed]
-    for at, hook in hooks {
-      invariant every other in hooks {
-        if found[..followed].has(other.from) { found.has(other.to) }
-      }
-
-      invariant every other in hooks[..at] {
-        if other.from == piece { found.has(other.to) }
-      }
-
-      invariant followed < found.size and found[followed] == piece
-
-      if hook.from == piece and not found.has(hook.to) { found.push(hook.to) }
-    }
-
-    followed += 1
+    next = unfollowed.find_where(hook => found.has(hook.from)) else return found
+    piece = unfollowed.remove(next).to
+    if not found.has(piece) { found.push(piece) }
   }
-
-  found
 }
 
 pub spec fn has_no_repeats(pieces: [Int]) -> Bool {

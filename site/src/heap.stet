@@ -1,0 +1,140 @@
+// The heap of scrap: what's exposed, what hangs from what, and what the crane will lift.
+import ./scrap { Kind, crane_limit }
+import ./tangle { Hook, has_no_repeats, reachable }
+
+// A player is known by the bank that their skip stands on.
+pub type Side = left | right
+
+pub fn Side.other(self) -> Side {
+  claim result != self
+
+  if self == :left { :right } else { :left }
+}
+
+// `column` is the leftmost of the columns that the piece lies across.
+pub data Piece { kind: Kind, column: Int, taken_by: Side? = none }
+
+pub fn Piece.shares_a_column(self, other: Piece) -> Bool {
+  @column < other.column + other.kind.width and other.column < @column + @kind.width
+}
+
+// Why the crane won't lift a piece.
+pub type Obstacle = gone | not_iron | buried | too_heavy
+
+// The pieces are in the order that they were thrown in, so each lies over any earlier one that it
+// shares a column with. A piece's number is its place in that list, which it keeps once it's taken.
+pub type Heap { pub readonly pieces: List<Piece>, pub readonly hooks: List<Hook> }
+  // A hook only joins pieces that are still in the canal.
+  claim every hook in @hooks { is_there(@pieces, hook.from) and is_there(@pieces, hook.to) }
+
+fn is_there(pieces: [Piece], id: Int) -> Bool {
+  0 <= id < pieces.size and pieces[id].taken_by is none
+}
+
+pub fn Heap.new(pieces: [Piece], hooks: [Hook]) -> Heap {
+  require hooks.all(hook => is_there(pieces, hook.from) and is_there(pieces, hook.to))
+
+  Heap { pieces, hooks }
+}
+
+pub fn Heap.holds(self, id: Int) -> Bool { is_there(@pieces, id) }
+
+// Whether the piece is in the canal with nothing over it.
+pub fn Heap.is_exposed(self, id: Int) -> Bool {
+  claim result == (@holds(id) and every other in id + 1..@pieces.size { not @lies_over(other, id) })
+
+  if not @holds(id) { return false }
+  for other in id + 1..@pieces.size {
+    if @lies_over(other, id) { return false }
+  }
+
+  true
+}
+
+pub fn Heap.lies_over(self, upper: Int, lower: Int) -> Bool {
+  upper > lower
+    and @holds(upper)
+    and @holds(lower)
+    and @pieces[upper].shares_a_column(@pieces[lower])
+}
+
+// Whether the magnet can get hold of the piece, whatever hangs from it.
+pub fn Heap.can_grip(self, id: Int) -> Bool {
+  @holds(id) and @pieces[id].kind.is_iron and @is_exposed(id)
+}
+
+// The piece, and then everything that hangs from it.
+pub fn Heap.load(self, id: Int) -> List<Int> {
+  require @holds(id)
+  claim has_no_repeats(result)
+  claim every piece in result { @holds(piece) }
+
+  reachable(@hooks, id)
+}
+
+pub fn Heap.weight(self, ids: [Int]) -> Int {
+  require ids.all(id => 0 <= id < @pieces.size)
+
+  ids.sum(id => @pieces[id].kind.weight)
+}
+
+pub fn Heap.value(self, ids: [Int]) -> Int {
+  require ids.all(id => 0 <= id < @pieces.size)
+
+  ids.sum(id => @pieces[id].kind.value)
+}
+
+pub fn Heap.obstacle(self, id: Int) -> Obstacle? {
+  claim (result is none) == (@can_grip(id) and @weight(@load(id)) <= crane_limit)
+
+  if not @holds(id) { return :gone }
+  if not @pieces[id].kind.is_iron { return :not_iron }
+  if not @is_exposed(id) { return :buried }
+  if @weight(@load(id)) > crane_limit { return :too_heavy }
+  none
+}
+
+pub fn Heap.can_lift(self, id: Int) -> Bool { @obstacle(id) is none }
+
+// What everything in one player's skip is worth.
+pub fn Heap.haul(self, side: Side) -> Int { @pieces.sum(piece => worth_to(side, piece)) }
+
+fn worth_to(side: Side, piece: Piece) -> Int {
+  if piece.taken_by == side { piece.kind.value } else { 0 }
+}
+
+// Puts a piece's whole load in a player's skip. Hooks that led to the load from the rest slip off.
+pub fn Heap.lift(edit self, id: Int, side: Side) {
+  require @can_lift(id)
+  spec load = (old self).load(id)
+  claim @pieces.size == old @pieces.size
+  claim every at, piece in old @pieces {
+    @pieces[at] == if load.has(at) { Piece { ..piece, taken_by: side } } else { piece }
+  }
+
+  claim @hooks == (old @hooks).filter(hook => not load.has(hook.to))
+  claim @haul(side) == (old self).haul(side) + (old self).value(load)
+  claim @haul(side.other()) == (old self).haul(side.other())
+
+  lifted = @load(id)
+  @hooks.retain(hook => not lifted.has(hook.to))
+  for done, taken in lifted {
+    invariant @pieces.size == old @pieces.size
+    invariant every at, piece in old @pieces {
+      @pieces[at] == if lifted[..done].has(at) { Piece { ..piece, taken_by: side } } else { piece }
+    }
+
+    invariant @haul(side) == (old self).haul(side) + (old self).value(lifted[..done])
+    invariant @haul(side.other()) == (old self).haul(side.other())
+
+    @pieces[taken].taken_by = side
+  }
+}
+
+pub fn Heap.snip(edit self, hook: Hook) {
+  require @hooks.has(hook)
+  claim @pieces == old @pieces
+  claim any at, cut in old @hooks { cut == hook and @hooks == (old @hooks).without(at) }
+
+  _ = @hooks.remove(@hooks.find(hook) else panic("the hook isn't there"))
+}

@@ -1,0 +1,28 @@
+// The things that people throw in canals.
+
+// The crane's limit, in kilograms. Any one piece is within it.
+pub const crane_limit = 100
+
+// Weights are in kilograms and values in pounds. Rubbish is worth less than nothing, since it has
+// to be taken to the tip. A width is a number of the canal's columns.
+pub table Kind   | label: Str       | weight: Int | value: Int | width: Int | is_iron: Bool {
+  bicycle        | "bicycle"        | 15          | 20         | 3          | true
+  racer          | "racing bike"    | 10          | 30         | 3          | true
+  tandem         | "tandem"         | 30          | 35         | 4          | true
+  penny_farthing | "penny-farthing" | 25          | 45         | 2          | true
+  safe           | "safe"           | 80          | 50         | 2          | true
+  anchor         | "anchor"         | 55          | 12         | 2          | true
+  handcart       | "handcart"       | 45          | 8          | 3          | true
+  bathtub        | "bathtub"        | 65          | 7          | 3          | true
+  pram           | "pram"           | 20          | 6          | 2          | true
+  trolley        | "trolley"        | 25          | 4          | 2          | true
+  bedspring      | "bedspring"      | 35          | 3          | 3          | true
+  oil_drum       | "oil drum"       | 30          | 2          | 2          | true
+  cup            | "silver cup"     | 5           | 40         | 2          | false
+  bell           | "brass bell"     | 25          | 30         | 2          | false
+  kettle         | "copper kettle"  | 5           | 15         | 2          | false
+  cone           | "traffic cone"   | 10          | -5         | 2          | false
+  tyre           | "tyre"           | 20          | -10        | 2          | false
+}
+
+claim every kind: Kind { 0 < kind.weight <= crane_limit }
