@@ -11,8 +11,12 @@ pub fn Side.other(self) -> Side {
   if self == :left { :right } else { :left }
 }
 
+// The canal's bed is divided into columns.
+pub const columns = 14
+pub type Column = Int where 0 <= it < columns
+
 // `column` is the leftmost of the columns that the piece lies across.
-pub data Piece { kind: Kind, column: Int, taken_by: Side? = none }
+pub data Piece { kind: Kind, column: Column, taken_by: Side? = none }
 
 pub fn Piece.shares_a_column(self, other: Piece) -> Bool {
   @column < other.column + other.kind.width and other.column < @column + @kind.width
@@ -67,6 +71,7 @@ pub fn Heap.can_grip(self, id: Int) -> Bool {
 pub fn Heap.load(self, id: Int) -> List<Int> {
   require @holds(id)
   claim has_no_repeats(result)
+  claim if @hooks.is_empty() { result == [id] }
   claim every piece in result { @holds(piece) }
 
   reachable(@hooks, id)
@@ -103,6 +108,13 @@ fn worth_to(side: Side, piece: Piece) -> Int {
   if piece.taken_by == side { piece.kind.value } else { 0 }
 }
 
+// What everything that's still in the canal weighs.
+pub spec fn Heap.weight_left(self) -> Int { @pieces.sum(weight_in_canal) }
+
+spec fn weight_in_canal(piece: Piece) -> Int {
+  if piece.taken_by is none { piece.kind.weight } else { 0 }
+}
+
 // Puts a piece's whole load in a player's skip. Hooks that led to the load from the rest slip off.
 pub fn Heap.lift(edit self, id: Int, side: Side) {
   require @can_lift(id)
@@ -115,6 +127,7 @@ pub fn Heap.lift(edit self, id: Int, side: Side) {
   claim @hooks == (old @hooks).filter(hook => not load.has(hook.to))
   claim @haul(side) == (old self).haul(side) + (old self).value(load)
   claim @haul(side.other()) == (old self).haul(side.other())
+  claim @weight_left() == (old self).weight_left() - (old self).weight(load)
 
   lifted = @load(id)
   @hooks.retain(hook => not lifted.has(hook.to))
@@ -126,6 +139,7 @@ pub fn Heap.lift(edit self, id: Int, side: Side) {
 
     invariant @haul(side) == (old self).haul(side) + (old self).value(lifted[..done])
     invariant @haul(side.other()) == (old self).haul(side.other())
+    invariant @weight_left() == (old self).weight_left() - (old self).weight(lifted[..done])
 
     @pieces[taken].taken_by = side
   }

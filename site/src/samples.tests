@@ -1,4 +1,5 @@
 // Small heaps for the tests, whose answers can be worked out by hand.
+import ./game { Game, Move }
 import ./heap { Heap, Piece }
 import ./scrap { Kind }
 import ./tangle { Hook }
@@ -8,5 +9,24 @@ pub fn heap_of(pieces: [(Kind, Int)], hooks: [(Int, Int)] = []) -> Heap {
   Heap(
     pieces.map(((kind, column)) => Piece { kind, column }),
     hooks.map(((from, to)) => Hook { from, to }),
+  )
+}
+
+pub fn game_of(pieces: [(Kind, Int)], hooks: [(Int, Int)] = []) -> Game {
+  Game { heap: heap_of(pieces, hooks: hooks), turn: :left }
+}
+
+pub fn snip(from: Int, to: Int) -> Move { :snip(Hook { from, to }) }
+
+// There are few columns and numbers, so that generated pieces often overlap and are often hooked.
+pub type Few = Int where 0 <= it <= 7
+pub data Jumble { pieces: List<(Kind, Few)>, hooks: List<(Few, Few)> }
+
+pub fn Jumble.game(self) -> Game {
+  count = min(@pieces.size, 8)
+  if count == 0 { return game_of([]) }
+  game_of(
+    @pieces[..count].map(((kind, column)) => (kind, Int(column))),
+    hooks: @hooks[..min(@hooks.size, 6)].map(((from, to)) => (from % count, to % count)),
   )
 }

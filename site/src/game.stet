@@ -1,0 +1,116 @@
+// Two players take turns at one heap.
+import ./heap { Heap, Side }
+import ./scrap { crane_limit }
+import ./tangle { Hook }
+
+pub type Move = lift(id: Int) | snip(hook: Hook)
+
+pub data Game { heap: Heap, turn: Side }
+
+// A snip never uncovers anything, so once there's no iron to grip, no score can change.
+pub fn Game.is_over(self) -> Bool {
+  claim result == every id in 0..@heap.pieces.size { not @heap.can_grip(id) }
+
+  for id in 0..@heap.pieces.size {
+    if @heap.can_grip(id) { return false }
+  }
+
+  true
+}
+
+pub fn Game.allows(self, move: Move) -> Bool {
+  match move {
+    :lift(id) => @heap.can_lift(id)
+    :snip(hook) => @heap.hooks.has(hook) and not @is_over()
+  }
+}
+
+pub fn Game.lifts(self) -> List<Move> {
+  claim every move: Move { result.has(move) == (move is :lift(_) and @allows(move)) }
+
+  // With no hooks left, any piece that can be gripped is light enough.
+  claim if @heap.hooks.is_empty() and result.is_empty() { @is_over() }
+
+  var found = List<Move>()
+  for id in 0..@heap.pieces.size {
+    invariant every move: Move {
+      found.has(move) == (move is :lift(n) and n < id and @allows(move))
+    }
+
+    invariant if @heap.hooks.is_empty() and found.is_empty() {
+      every n in 0..id { not @heap.can_grip(n) }
+    }
+
+    if @heap.can_lift(id) { found.push(:lift(id)) }
+  }
+
+  found
+}
+
+pub fn Game.snips(self) -> List<Move> {
+  claim every move: Move { result.has(move) == (move is :snip(_) and @allows(move)) }
+
+  if @is_over() { [] } else { @heap.hooks.map(hook => Move.snip(hook)) }
+}
+
+pub fn Game.moves(self) -> List<Move> {
+  claim every move: Move { result.has(move) == @allows(move) }
+
+  // Nobody is ever stuck.
+  claim result.is_empty() == @is_over()
+
+  prove @is_over() or @heap.hooks.is_empty() or @snips().has(:snip(@heap.hooks[0]))
+
+  @lifts() + @snips()
+}
+
+// What a move adds to the haul of the player who makes it.
+pub fn Game.gain(self, move: Move) -> Int {
+  match move {
+    :lift(id) if @heap.holds(id) => @heap.value(@heap.load(id))
+    else => 0
+  }
+}
+
+// Returns false, and changes nothing, if the move is against the rules.
+pub fn Game.play(edit self, move: Move) -> Bool {
+  spec before = old self
+  claim result == before.allows(move)
+  claim if result { @turn == before.turn.other() } else { identical(self, before) }
+  claim if result {
+    @heap.haul(before.turn) == before.heap.haul(before.turn) + before.gain(move)
+  }
+
+  claim @heap.haul(before.turn.other()) == before.heap.haul(before.turn.other())
+
+  // No move brings up more than the crane can bear, or takes anything out of a skip.
+  claim before.heap.weight_left() - @heap.weight_left() <= crane_limit
+  claim every id, piece in before.heap.pieces {
+    if piece.taken_by is not none { @heap.pieces.get(id) == piece }
+  }
+
+  if not @allows(move) { return false }
+  match move {
+    :lift(id) => @heap.lift(id, @turn)
+    :snip(hook) => @heap.snip(hook)
+  }
+
+  @turn = @turn.other()
+  true
+}
+
+pub fn Game.after(self, move: Move) -> Game {
+  var next = self
+  _ = next.play(move)
+  next
+}
+
+// Whose haul is worth more. At the end, that's the winner.
+pub fn Game.leader(self) -> Side? {
+  claim every side: Side {
+    (result == side) == (@heap.haul(side) > @heap.haul(side.other()))
+  }
+
+  lead = @heap.haul(:left) - @heap.haul(:right)
+  if lead > 0 { :left } else if lead < 0 { :right } else { none }
+}
