@@ -26,3 +26,6 @@ pub table Kind   | label: Str       | weight: Int | value: Int | width: Int | is
 }
 
 claim every kind: Kind { 0 < kind.weight <= crane_limit }
+
+// A load that's worth this many pounds is a prize, as any bicycle is by itself.
+pub const prize_value = 20
