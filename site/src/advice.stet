@@ -1,0 +1,45 @@
+// Looks one move ahead, to see what a lift or a snip would leave for the other player.
+import ./game { Game, Move }
+import ./scrap { prize_value }
+
+// The most valuable lift that the player to move can make.
+pub fn best_lift(game: Game) -> Move? {
+  claim every id: Int {
+    if game.allows(:lift(id)) {
+      result is some(best) and game.gain(best) >= game.gain(:lift(id))
+    }
+  }
+
+  claim if result is some(best) { best is :lift(_) and game.allows(best) }
+
+  game.lifts().max_by(lift => game.gain(lift))
+}
+
+pub fn offers_a_prize(game: Game) -> Bool {
+  claim result == any id: Int {
+    game.allows(:lift(id)) and game.gain(:lift(id)) >= prize_value
+  }
+
+  best_lift(game) is some(best) and game.gain(best) >= prize_value
+}
+
+// The snips that pass the turn and leave the other player no prize.
+pub fn safe_waits(game: Game) -> List<Move> {
+  claim every move: Move {
+    result.has(move)
+      == (move is :snip(_) and game.allows(move) and not offers_a_prize(game.after(move)))
+  }
+
+  game.snips().filter(snip => not offers_a_prize(game.after(snip)))
+}
+
+// The pieces that are buried now, and would be exposed after the move.
+pub fn uncovered_by(game: Game, move: Move) -> List<Int> {
+  next = game.after(move)
+  var found = List<Int>()
+  for id in 0..game.heap.pieces.size {
+    if next.heap.is_exposed(id) and not game.heap.is_exposed(id) { found.push(id) }
+  }
+
+  found
+}
