@@ -80,14 +80,17 @@ fn landing(skyline: Skyline, kind: Kind, edit rng: Rng) -> Column {
   best
 }
 
-// Every heap has a loop, and a hook to each piece that can't come up without one.
+// Every heap has a loop, and a hook to each piece that can't come up without one. A prize gets two
+// where there's room, so that it takes more than one snip to lose it for good.
 fn hook_up(pieces: [Piece], edit rng: Rng) -> List<Hook> {
   var choices = possible_hooks(pieces)
   rng.shuffle(edit choices)
   var hooks = first_loop(choices)
   for id, piece in pieces {
     if piece.kind.is_iron { continue }
-    if choices.first_where(hook => hook.to == id) is some(hook) { hooks.push(hook) }
+    leading_here = choices.filter(hook => hook.to == id)
+    wanted = if piece.kind.value >= prize_value { 2 } else { 1 }
+    hooks.extend(leading_here[..min(wanted, leading_here.size)])
   }
 
   for hook in choices {

@@ -1,0 +1,87 @@
+// The opponents. Each plays out every move that it could make, to see what that would expose.
+import ./game { Game, Move }
+
+// How far a player looks: at every move for some turns, and then only at lifts for some more.
+pub data Sight { moves: Int, lifts: Int }
+
+pub table Rival | label: Str | sight: Sight {
+  nipper        | "Nipper"   | Sight { moves: 1, lifts: 1 }
+  mags          | "Mags"     | Sight { moves: 2, lifts: 2 }
+  keeper        | "Old Tom"  | Sight { moves: 4, lifts: 4 }
+}
+
+// No difference between two hauls comes near this.
+const beyond_any_lead = 1_000_000
+
+// A choice of move that's made a little at a time, so that the page can go on drawing.
+pub type Thought {
+  pub readonly game: Game,
+  sight: Sight,
+  untried: List<Move>,
+  pub readonly best: Move?,
+  best_lead: Int = -beyond_any_lead,
+}
+  claim every move in @untried { @game.allows(move) }
+
+  // The move is always within the rules, and there always is one until the game is over.
+  claim if @best is some(move) { @game.allows(move) } else { @game.is_over() }
+
+pub fn Thought.new(game: Game, rival: Rival) -> Thought {
+  claim result.game == game
+
+  moves = in_order_of_liking(game, game.moves())
+  prove every move in moves { game.allows(move) }
+  Thought { game, sight: rival.sight, untried: moves.reversed(), best: moves.first() }
+}
+
+pub fn Thought.is_done(self) -> Bool { @untried.is_empty() }
+
+pub fn Thought.try_next(edit self) {
+  claim @game == old @game
+
+  move = @untried.pop() else return
+  lead = lead_after(@game, move, @sight, @best_lead, beyond_any_lead)
+  if lead > @best_lead {
+    @best = move
+    @best_lead = lead
+  }
+}
+
+// How much more than the other player the one who makes this move can count on gaining. This is an
+// alpha-beta search, so an answer that isn't between `floor` and `ceiling` is only a bound.
+fn lead_after(game: Game, move: Move, sight: Sight, floor: Int, ceiling: Int) -> Int {
+  gain = game.gain(move)
+  gain - best_lead(game.after(move), sight.one_turn_on(), gain - ceiling, gain - floor)
+}
+
+fn best_lead(game: Game, sight: Sight, floor: Int, ceiling: Int) -> Int {
+  if sight.moves + sight.lifts == 0 or game.is_over() { return 0 }
+
+  // Where snips are no longer tried one by one, any hook stands for the chance to wait.
+  can_wait = sight.moves == 0 and not game.heap.hooks.is_empty()
+  var best = if can_wait { 0 } else { -beyond_any_lead }
+  for move in in_order_of_liking(game, if sight.moves > 0 { game.moves() } else { game.lifts() }) {
+    if best >= ceiling { break }
+    best = max(best, lead_after(game, move, sight, max(floor, best), ceiling))
+  }
+
+  best
+}
+
+fn Sight.one_turn_on(self) -> Sight {
+  if @moves > 0 { Sight { ..self, moves: @moves - 1 } } else { Sight { ..self, lifts: @lifts - 1 } }
+}
+
+// Of moves that look equally good the first is played. So a rival doesn't snip when a lift does as
+// well, and doesn't cut off treasure just to pass the time.
+fn in_order_of_liking(game: Game, moves: [Move]) -> List<Move> {
+  claim result.size == moves.size and every move in result { moves.has(move) }
+
+  moves.sorted_by(move => -appeal(game, move))
+}
+
+fn appeal(game: Game, move: Move) -> Int {
+  :snip(hook) = move else return game.gain(move)
+  hanging = game.heap.pieces[hook.to].kind
+  if hanging.is_iron { 0 } else { -hanging.value.abs() }
+}

@@ -1,0 +1,80 @@
+import ./dealing { deal }
+import ./heap { Side }
+import ./samples { Jumble, game_of, snip }
+
+fn choose(game: Game, rival: Rival) -> Move? {
+  var thought = Thought(game, rival)
+  while not thought.is_done() { thought.try_next() }
+  thought.best
+}
+
+test "every rival takes less rather than uncover a prize" (rival: Rival) {
+  game = game_of([(:safe, 0), (:anchor, 0), (:oil_drum, 4)])
+  expect choose(game, rival) == Move.lift(2)
+}
+
+test "every rival waits with the snip that doesn't free the safe" (rival: Rival) {
+  game = game_of([(:safe, 0), (:cone, 2), (:tyre, 4), (:anchor, 2)], hooks: [(0, 3), (1, 2)])
+  expect choose(game, rival) == snip(1, 2)
+}
+
+test "every rival takes a prize that's there for the taking" (rival: Rival) {
+  game = game_of([(:cup, 0), (:pram, 2), (:racer, 4)], hooks: [(1, 0)])
+  expect choose(game, rival) == Move.lift(1)
+}
+
+test "a rival has no move once the game is over" (rival: Rival) {
+  expect choose(game_of([(:cup, 0), (:bell, 2)], hooks: [(0, 1)]), rival) is none
+}
+
+// This tries every line, with none of the search's shortcuts.
+fn plain_lead(game: Game, move: Move, turn: Int, sight: Sight) -> Int {
+  next = game.after(move)
+  if next.is_over() or turn == sight.moves + sight.lifts { return game.gain(move) }
+  replies = if turn < sight.moves { next.moves() } else { next.lifts() }
+  var leads = replies.map(reply => plain_lead(next, reply, turn + 1, sight))
+  if turn >= sight.moves and not next.heap.hooks.is_empty() { leads.push(0) }
+  game.gain(move) - (leads.max() else panic("a player is stuck"))
+}
+
+fn expect_best_choice(game: Game, rival: Rival) {
+  chosen = choose(game, rival) else return
+  leads = game.moves().map(move => plain_lead(game, move, 1, rival.sight))
+  expect plain_lead(game, chosen, 1, rival.sight) == leads.max()
+}
+
+test "a rival's move is as good as any that a plain search finds" (jumble: Jumble, rival: Rival) {
+  expect_best_choice(jumble.game(), rival)
+}
+
+test "that holds through whole games too" {
+  var game = Game { heap: deal(each(1..=4)), turn: :left }
+  while choose(game, :nipper) is some(move) {
+    expect_best_choice(game, :nipper)
+    expect_best_choice(game, :mags)
+    expect game.play(move)
+  }
+}
+
+// The first rival's total lead over some heaps, each of which is played from both sides.
+fn lead_over(first: Rival, second: Rival, heaps: Int) -> Int {
+  var lead = 0
+  for number in 1..=heaps {
+    for starter in Side.all {
+      var game = Game { heap: deal(number), turn: starter }
+      while choose(game, if game.turn == :left { first } else { second }) is some(move) {
+        expect game.play(move)
+      }
+
+      lead += game.heap.haul(:left) - game.heap.haul(:right)
+    }
+  }
+
+  lead
+}
+
+test "each rival beats the one before" {
+  set_time_limit(120s)
+  expect lead_over(:mags, :nipper, 10) > 0
+  expect lead_over(:keeper, :mags, 4) > 0
+}
