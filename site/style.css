@@ -7,7 +7,7 @@
   --header-height: 3.5rem;
 }
 
-body { background: #121a20 }
+html, body { background: #121a20 }
 
 .page {
   /* The picture is as large as it can be without making the window scroll. */

@@ -19,7 +19,7 @@ fn town() -> List<Shape> {
   far_roofs = repeated(20, n => box(n * 60.0, 322.0 + 20.0 * wobble_at(n), 61.0, 110.0))
   chimneys = "M392 400 l5 -190 h13 l5 190 Z M760 400 l4 -135 h10 l4 135 Z M640 330 l16 -92 l16 92 Z"
   gasholder = "M470 340 v-62 h100 v62 M495 278 v62 M520 278 v62 M545 278 v62 M470 300 h100"
-  var shapes: List<Shape> = [:fill(0xa87a84, far_roofs + chimneys), :line(0xa87a84, 3.0, gasholder)]
+  var shapes: List<Shape> = [:fill(0x9a7080, far_roofs + chimneys), :line(0x9a7080, 3.0, gasholder)]
   for (x, bays, top) in [
     (0.0, 6, 232.0), (176.0, 5, 290.0), (925.0, 4, 300.0), (1046.0, 6, 222.0),
   ] {
