@@ -1,5 +1,5 @@
-// A drawing of each kind of scrap. Each is centred on the origin, and about fills its place in the
-// heap, which is one level high and 60 units for each column across.
+// A drawing of each kind of scrap. Each is centred on the origin, and is about 90 units high,
+// and 58 across for each column that it fills.
 import math { tau }
 import ../rules/scrap { Kind }
 import ./shapes { Color, Shape, box, circle, ink, oval, repeated }

@@ -2,26 +2,26 @@
 import ./geometry { bank_y, beam_y, bed_y, height, left_wall, right_wall, width, wobble }
 import ./shapes { Color, Shape, box, circle, ink, mix, oval, repeated }
 
-pub fn backdrop() -> List<Shape> { sky() + town() + canal() + banks() + mud() + gantry() }
+pub fn backdrop() -> List<Shape> { sky() + town() + canal() + mud() + banks() + gantry() }
 
 fn sky() -> List<Shape> {
   [
-    :wash(0x27405e, 0xb9808a, 0.0, 230.0, box(0.0, 0.0, width, 231.0)),
-    :wash(0xb9808a, 0xf8c384, 230.0, 350.0, box(0.0, 230.0, width, 180.0)),
-    :fill(0xffe3a8, circle(842.0, 292.0, 46.0)),
-    :line(0x7d6f8a, 13.0, "M170 150 h150 M230 167 h140 M880 128 h130 M840 145 h110"),
-    :line(0xdc9f8e, 9.0, "M730 246 h120 M800 259 h130 M380 226 h90"),
-    :line(0x3a3f58, 2.0, "M450 140 q8 -8 14 1 q6 -9 14 -3 M492 163 q6 -6 10 1 q5 -7 11 -2"),
+    :wash(0x27405e, 0xb9808a, 0.0, 190.0, box(0.0, 0.0, width, 191.0)),
+    :wash(0xb9808a, 0xf8c384, 190.0, 300.0, box(0.0, 190.0, width, 180.0)),
+    :fill(0xffe3a8, circle(842.0, 242.0, 46.0)),
+    :line(0x7d6f8a, 13.0, "M170 120 h150 M230 137 h140 M880 108 h130 M840 125 h110"),
+    :line(0xdc9f8e, 9.0, "M730 198 h120 M800 211 h130 M300 196 h70"),
+    :line(0x3a3f58, 2.0, "M450 120 q8 -8 14 1 q6 -9 14 -3 M492 143 q6 -6 10 1 q5 -7 11 -2"),
   ]
 }
 
 fn town() -> List<Shape> {
-  far_roofs = repeated(20, n => box(n * 60.0, 322.0 + 20.0 * wobble_at(n), 61.0, 110.0))
-  chimneys = "M392 400 l5 -190 h13 l5 190 Z M760 400 l4 -135 h10 l4 135 Z M640 330 l16 -92 l16 92 Z"
-  gasholder = "M470 340 v-62 h100 v62 M495 278 v62 M520 278 v62 M545 278 v62 M470 300 h100"
+  far_roofs = repeated(20, n => box(n * 60.0, 272.0 + 20.0 * wobble_at(n), 61.0, 110.0))
+  chimneys = "M392 350 l5 -170 h13 l5 170 Z M760 350 l4 -135 h10 l4 135 Z M640 290 l16 -92 l16 92 Z"
+  gasholder = "M470 294 v-66 h100 v66 M495 228 v66 M520 228 v66 M545 228 v66 M470 250 h100"
   var shapes: List<Shape> = [:fill(0x9a7080, far_roofs + chimneys), :line(0x9a7080, 3.0, gasholder)]
   for (x, bays, top) in [
-    (0.0, 6, 232.0), (176.0, 5, 290.0), (925.0, 4, 300.0), (1046.0, 6, 222.0),
+    (0.0, 6, 192.0), (176.0, 5, 240.0), (925.0, 4, 250.0), (1046.0, 6, 182.0),
   ] {
     shapes.append(warehouse(x, bays, top))
   }
@@ -52,19 +52,19 @@ fn warehouse(x: F64, bays: Int, top: F64) -> List<Shape> {
 fn canal() -> List<Shape> {
   wall = box(left_wall, bank_y - 12.0, right_wall - left_wall, height)
   var joints = ""
-  for row in 0..17 {
+  for row in 0..19 {
     y = bank_y + 26.0 * F64(row)
     start = left_wall + 31.0 * F64(row % 2)
     joints.add(
-      "M{left_wall} {y} H{right_wall} " + repeated(14, n => "M{start + 62.0 * n} {y} v26 ")
+      "M{left_wall} {y} H{right_wall} " + repeated(15, n => "M{start + 62.0 * n} {y} v26 ")
     )
   }
 
-  weed = repeated(58, n => "M{left_wall + 15.0 * n + 6.0} 456 v{16.0 + 12.0 * wobble_at(n)} ")
+  weed = repeated(61, n => "M{left_wall + 15.0 * n + 6.0} 406 v{16.0 + 12.0 * wobble_at(n)} ")
   [
     :wash(0x35464e, 0x1a272d, bank_y, bed_y, wall),
     :line(0x1f2d34, 1.2, joints),
-    :line(0x33503f, 7.0, "M{left_wall} 454 H{right_wall} " + weed),
+    :line(0x33503f, 7.0, "M{left_wall} 404 H{right_wall} " + weed),
     :fill(0x6b6670, box(left_wall, bank_y - 14.0, right_wall - left_wall, 12.0)),
   ]
 }
@@ -75,8 +75,8 @@ fn banks() -> List<Shape> {
 
 fn bank(left: F64) -> List<Shape> {
   var shapes: List<Shape> = [:fill(0x2c2826, box(left, bank_y, left_wall, height))]
-  for row in 0..12 {
-    depth = F64(row) / 12.0
+  for row in 0..14 {
+    depth = F64(row) / 14.0
     var x = left
     for share in if row % 2 == 0 { [0.4, 0.35, 0.25] } else { [0.22, 0.38, 0.4] } {
       stone = mix(mix(0x776a5e, 0x94826e, wobble_at(x + 31.0 * F64(row)).abs()), 0x27322e, depth)
@@ -90,21 +90,21 @@ fn bank(left: F64) -> List<Shape> {
 }
 
 fn ladder(x: F64) -> Text {
-  "M{x} 414 V{bed_y} M{x + 26.0} 414 V{bed_y} " + repeated(15, n => "M{x} {432.0 + 26.0 * n} h26 ")
+  "M{x} 364 V{bed_y} M{x + 26.0} 364 V{bed_y} " + repeated(17, n => "M{x} {382.0 + 26.0 * n} h26 ")
 }
 
 // It stands on the far towpath, and wonders where the water went.
 fn heron() -> List<Shape> {
   [
-    :line(0x3a3445, 1.8, "M992 386 v-22 M997 386 l2 -11 l-4 -11"),
-    :fill(0xb9bccb, "M982 346 q16 -4 30 20 q-24 4 -30 -20 Z"),
-    :line(0xd9dbe4, 4.0, "M986 349 q-9 -6 -2 -13 q4 -8 -4 -8"),
-    :line(0xf0b64f, 2.0, "M978 328 l-12 5"),
+    :line(0x3a3445, 1.8, "M992 336 v-22 M997 336 l2 -11 l-4 -11"),
+    :fill(0xb9bccb, "M982 296 q16 -4 30 20 q-24 4 -30 -20 Z"),
+    :line(0xd9dbe4, 4.0, "M986 299 q-9 -6 -2 -13 q4 -8 -4 -8"),
+    :line(0xf0b64f, 2.0, "M978 278 l-12 5"),
   ]
 }
 
 fn mud() -> List<Shape> {
-  bumps = repeated(14, n => "q31 {-9.0 + 7.0 * wobble_at(n)} 62 0 ")
+  bumps = repeated(15, n => "q31 {-9.0 + 7.0 * wobble_at(n)} 62 0 ")
   puddles =
     oval(330.0, 840.0, 70.0, 5.0) + oval(610.0, 846.0, 44.0, 4.0) + oval(860.0, 839.0, 86.0, 5.0)
   [

@@ -18,17 +18,17 @@ pub fn wobble(seed: Int) -> F64 {
 pub const width = 1200.0
 pub const height = 860.0
 
-pub const column_width = 60.0
-pub const level_height = 90.0
+pub const column_width = 64.0
+pub const level_height = 100.0
 pub const heap_left: F64 = (width - column_width * F64(columns)) / 2.0
 
 pub const beam_y = 52.0
-pub const bank_y = 400.0
+pub const bank_y = 350.0
 pub const bed_y = 822.0
-pub const left_wall: F64 = heap_left - 14.0
+pub const left_wall: F64 = heap_left - 10.0
 pub const right_wall: F64 = width - left_wall
 
 // The middle of a skip's rim.
 pub fn skip_at(side: Side) -> Point {
-  point(if side == :left { 96.0 } else { width - 96.0 }, bank_y - 62.0)
+  point(if side == :left { 82.0 } else { width - 82.0 }, bank_y - 62.0)
 }

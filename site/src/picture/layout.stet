@@ -32,6 +32,9 @@ pub fn poses(heap: Heap) -> List<Pose> {
   found
 }
 
+// Where the tag with a piece's weight and value hangs.
+pub fn tag_at(pose: Pose) -> Point { pose.at + point(0.0, 30.0) }
+
 pub fn span(piece: Piece) -> F64 { column_width * F64(piece.kind.width) }
 
 fn lying(id: Int, piece: Piece, rest: Rest) -> Pose {
@@ -39,6 +42,6 @@ fn lying(id: Int, piece: Piece, rest: Rest) -> Pose {
   y = bed_y - level_height * (F64(rest.level) + 0.5)
 
   // A long piece tips less than a short one, so that its ends stay near its own level.
-  angle = (22.0 * rest.lean + 16.0 * wobble(id + 7 * piece.column)) / span(piece)
-  Pose { at: point(x, y + 4.0 * rest.lean.abs()), angle }
+  angle = (22.0 * rest.lean + 24.0 * wobble(id + 7 * piece.column)) / span(piece)
+  Pose { at: point(x, y + 4.0 * rest.lean.abs()), angle, scale: 1.1 }
 }

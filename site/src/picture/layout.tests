@@ -4,7 +4,7 @@ import ./geometry { left_wall, right_wall }
 
 test "a piece is drawn over its own columns, a level above what it lies on" {
   heap = heap_of([(:safe, 0), (:pram, 0), (:bicycle, 11)])
-  expect poses(heap).map(pose => pose.at) == [point(240, 777), point(240, 687), point(930, 777)]
+  expect poses(heap).map(pose => pose.at) == [point(216, 772), point(216, 672), point(952, 772)]
 }
 
 test "a lifted piece is drawn on its owner's bank" {

@@ -1,32 +1,43 @@
 // Paints a scene.
 import browser
+import ../rules/scrap { pounds, prize_value }
 import ./artwork { artwork }
-import ./pen { Pen, fill, line }
+import ./chains { Curve, ring_radius }
+import ./geometry { point }
+import ./layout { tag_at }
+import ./pen { Pen, fill, line, placed, text_width, write }
 import ./scene { Scene, Sprite }
-import ./shapes { Color, Shape, ink, mix }
+import ./shapes { Color, Shape, circle, ink, mix, oval, paper, plate }
 
 const gloom: Color = 0x1f2e35
+const chain_color: Color = 0xd9cdb4
 
 pub fn paint(pen: Pen, scene: Scene) {
-  for sprite in scene.sprites { paint_sprite(pen, sprite) }
-}
-
-fn paint_sprite(pen: Pen, sprite: Sprite) {
-  shapes = artwork(sprite.kind)
-  shade = if sprite.is_buried { 0.5 } else { 0.0 }
-  pen.save()
-  pen.translate(sprite.pose.at.x, sprite.pose.at.y)
-  pen.rotate(sprite.pose.angle)
-  pen.scale(sprite.pose.scale, sprite.pose.scale)
-  outline(pen, shapes, ink, 4.0)
-  for shape in shapes {
-    match shape {
-      :fill(color, path) | :wash(color, _, _, _, path) => fill(pen, mix(color, gloom, shade), path)
-      :line(color, width, path) => line(pen, mix(color, gloom, shade), width, path)
+  for id, sprite in scene.sprites { paint_sprite(pen, sprite, is_mirrored: id % 3 == 1) }
+  for chain in scene.chains { paint_chain(pen, scene.curve_of(chain), chain_color) }
+  for sprite in scene.sprites {
+    if sprite.has_tag {
+      placed(pen, tag_at(sprite.pose), () => paint_tag(pen, sprite))
     }
   }
 
-  pen.restore()
+  for chain in scene.chains { paint_ring(pen, scene.curve_of(chain), chain_color) }
+}
+
+fn paint_sprite(pen: Pen, sprite: Sprite, is_mirrored: Bool = false) {
+  shapes = artwork(sprite.kind)
+  shade = 0.45 * sprite.shade
+  placed(pen, sprite.pose.at, angle: sprite.pose.angle, scale: sprite.pose.scale, () => {
+    if is_mirrored { pen.scale(-1, 1) }
+    outline(pen, shapes, ink, 4.0)
+    for shape in shapes {
+      match shape {
+        :fill(color, path) | :wash(color, _, _, _, path) =>
+          fill(pen, mix(color, gloom, shade), path)
+        :line(color, width, path) => line(pen, mix(color, gloom, shade), width, path)
+      }
+    }
+  })
 }
 
 // Fine lines, such as spokes, are details and get no outline.
@@ -38,4 +49,61 @@ fn outline(pen: Pen, shapes: [Shape], color: Color, thickness: F64) {
       else => continue
     }
   }
+}
+
+// A piece that the magnet can get hold of has a pale tag, and the others have dark ones.
+fn paint_tag(pen: Pen, sprite: Sprite) {
+  kind = sprite.kind
+  is_pale = kind.is_iron and sprite.shade < 0.5
+  (value, weight) = (pounds(kind.value), "{kind.weight}kg")
+  (value_width, weight_width) = (text_width(pen, value, 17), text_width(pen, weight, 13))
+  whole_width = value_width + weight_width + 16.0
+  fill(pen, if is_pale { paper } else { ink }, plate(0.0, 0.0, whole_width, 23.0, 6.0))
+  (on_pale, on_dark) = value_colors(kind.value)
+  write(
+    pen,
+    value,
+    point(-weight_width / 2.0 - 3.0, 1.0),
+    17,
+    if is_pale { on_pale } else { on_dark },
+  )
+  write(
+    pen,
+    weight,
+    point(value_width / 2.0 + 3.0, 1.5),
+    13,
+    if is_pale { 0x4b545c } else { 0xa3b0b8 },
+  )
+}
+
+fn value_colors(value: Int) -> (Color, Color) {
+  if value >= prize_value { return (0x9a5b00, 0xffd166) }
+  if value < 0 { (0xb3261e, 0xff8f80) } else { (ink, 0xdfe6ea) }
+}
+
+fn paint_chain(pen: Pen, curve: Curve, color: Color) {
+  length = curve.from.distance_to(curve.ring) + curve.ring.distance_to(curve.to)
+  count = (length / 9.0).to_int_clamped(2, 60)
+  for link in 0..count {
+    share = F64(link) / F64(count)
+    path = if link % 2 == 0 { oval(0.0, 0.0, 6.0, 3.4) } else { "M-5 0 H5" }
+    placed(pen, curve.at(share), angle: curve.heading(share), () => wire(pen, color, 2.2, path))
+  }
+
+  hook = "M-4 0 H4 a7 7 0 1 1 -5 12"
+  placed(pen, curve.to, angle: curve.heading(1.0), () => wire(pen, color, 3.4, hook))
+}
+
+fn wire(pen: Pen, color: Color, width: F64, path: Str) {
+  line(pen, ink, width + 3.0, path)
+  line(pen, color, width, path)
+}
+
+// The ring's arrow points to the piece that hangs.
+fn paint_ring(pen: Pen, curve: Curve, color: Color) {
+  placed(pen, curve.ring, angle: curve.heading(0.5), () => {
+    fill(pen, ink, circle(0.0, 0.0, ring_radius + 1.5))
+    fill(pen, color, circle(0.0, 0.0, ring_radius - 1.0))
+    line(pen, ink, 3.0, "M-6 0 H6 M1 -5.5 L6.5 0 L1 5.5")
+  })
 }

@@ -1,6 +1,6 @@
 // Puts shapes on a canvas.
 import browser
-import ./geometry
+import ./geometry { Point }
 import ./shapes { Color, Shape }
 
 pub type Pen = CanvasRenderingContext2D
@@ -49,4 +49,30 @@ pub fn draw(pen: Pen, shapes: [Shape]) {
       }
     }
   }
+}
+
+// Runs `paint` with the origin moved and turned.
+pub fn placed(pen: Pen, at: Point, paint: fn(), angle: F64 = 0.0, scale: F64 = 1.0) {
+  pen.save()
+  pen.translate(at.x, at.y)
+  pen.rotate(angle)
+  pen.scale(scale, scale)
+  paint()
+  pen.restore()
+}
+
+fn font(size: Int) -> Text { "700 {size}px system-ui, sans-serif" }
+
+pub fn text_width(pen: Pen, text: Str, size: Int) -> F64 {
+  pen.font = font(size)
+  pen.measure_text(text).width
+}
+
+// Writes bold text that's centred on `at`.
+pub fn write(pen: Pen, text: Str, at: Point, size: Int, color: Color) {
+  pen.font = font(size)
+  pen.text_align = :center
+  pen.text_baseline = :middle
+  pen.fill_style = css_color(color)
+  pen.fill_text(text, at.x, at.y)
 }

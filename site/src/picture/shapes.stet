@@ -27,6 +27,13 @@ pub fn box(x: F64, y: F64, width: F64, height: F64) -> Text {
   "M{x} {y} h{width} v{height} h{-width} Z "
 }
 
+// A box with round corners, which is centred on (x, y).
+pub fn plate(x: F64, y: F64, width: F64, height: F64, corner: F64) -> Text {
+  (across, down, arc) = (width - 2.0 * corner, height - 2.0 * corner, "a{corner} {corner} 0 0 1")
+  "M{x - across / 2.0} {y - height / 2.0} h{across} {arc} {corner} {corner} v{down} "
+    + "{arc} {-corner} {corner} h{-across} {arc} {-corner} {-corner} v{-down} {arc} {corner} {-corner} Z "
+}
+
 pub fn oval(x: F64, y: F64, across: F64, down: F64) -> Text {
   "M{x - across} {y} a{across} {down} 0 1 0 {2.0 * across} 0 a{across} {down} 0 1 0 {-2.0 * across} 0 Z "
 }

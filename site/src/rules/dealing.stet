@@ -9,7 +9,7 @@ import ./tangle { Hook }
 pub type HeapNumber = Int where 1 <= it <= 9999, "Choose a number from 1 to 9999."
 
 pub const most_levels = 5
-const hook_count = 16
+const hook_count = 17
 
 // These fill the mud from bank to bank. Only iron lies higher, so that nothing which the magnet
 // can't lift ever buries something that it can.
@@ -30,12 +30,14 @@ pub fn deal(number: HeapNumber) -> Heap {
   }
 }
 
-// The first player has a choice of lifts but no prize, and can see a load that's too heavy.
+// The first player has a choice of lifts but no prize, and meets both a load of several pieces and
+// one that's too heavy.
 fn opens_well(heap: Heap) -> Bool {
   game = Game { heap, turn: :left }
   lifts = game.lifts()
   lifts.size >= 2
     and lifts.all(lift => game.gain(lift) < prize_value)
+    and lifts.any(lift => lift is :lift(id) and heap.load(id).size > 1)
     and ids(heap.pieces).any(id => heap.obstacle(id) == :too_heavy)
 }
 
@@ -93,9 +95,16 @@ fn hook_up(pieces: [Piece], edit rng: Rng) -> List<Hook> {
     hooks.extend(leading_here[..min(wanted, leading_here.size)])
   }
 
-  for hook in choices {
-    is_joined = hooks.has(hook) or hooks.has(Hook { from: hook.to, to: hook.from })
-    if hooks.size < hook_count and not is_joined { hooks.push(hook) }
+  // The rest run down or across above the mud, and go first to the pieces that have fewest.
+  levels = rests(pieces).map(rest => rest.level)
+  choices.retain(hook => levels[hook.from] >= levels[hook.to] > 0)
+  while hooks.size < hook_count {
+    choices.retain(
+      hook => not hooks.has(hook) and not hooks.has(Hook { from: hook.to, to: hook.from })
+    )
+    next = choices.min_by(hook => hooks.count(it => it.from == hook.from or it.to == hook.from))
+      else break
+    hooks.push(next)
   }
 
   hooks.sorted_by(hook => (hook.from, hook.to))

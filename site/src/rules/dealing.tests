@@ -6,7 +6,7 @@ test "a number always gives the same heap, and the next number gives another" {
 
 test "a heap fits the canal, has a loop, and has nothing that's out of reach" (number: HeapNumber) {
   heap = deal(number)
-  expect heap.pieces.size == 20 and heap.hooks.size == 16
+  expect heap.pieces.size == 20 and heap.hooks.size == 17
   expect heap.hooks.any(hook => reachable(heap.hooks, hook.to).has(hook.from))
   for id, rest in rests(heap.pieces) {
     expect rest.level < 5

@@ -29,3 +29,9 @@ claim every kind: Kind { 0 < kind.weight <= crane_limit }
 
 // A load that's worth this many pounds is a prize, as any bicycle is by itself.
 pub const prize_value = 20
+
+pub fn pounds(value: Int) -> Text {
+  if value < 0 { "−£{-value}" } else { "£{value}" }
+}
+
+expect [pounds(-5), pounds(0), pounds(20)] == ["−£5", "£0", "£20"]
