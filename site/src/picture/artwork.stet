@@ -13,7 +13,8 @@ const brass: Color = 0xe8b93e
 
 pub fn artwork(kind: Kind) -> List<Shape> {
   match kind {
-    :bicycle => bicycle(0xe4523f, "M30 -35 q-2 -7 -17 -5") + basket()
+    :bicycle => bicycle(0xe4523f, "M30 -35 q-2 -7 -17 -5")
+    :delivery_bike => bicycle(0xa9d15c, "M30 -35 q-2 -7 -17 -5") + basket()
     :racer => bicycle(0x58d0b4, "M30 -32 h15 q10 6 0 15 h-5")
     :tandem => tandem()
     :penny_farthing => penny_farthing()
@@ -21,6 +22,8 @@ pub fn artwork(kind: Kind) -> List<Shape> {
     :anchor => anchor()
     :handcart => handcart()
     :bathtub => bathtub()
+    :gate => gate()
+    :churn => churn()
     :pram => pram()
     :trolley => trolley()
     :bedspring => bedspring()
@@ -28,6 +31,7 @@ pub fn artwork(kind: Kind) -> List<Shape> {
     :cup => cup()
     :bell => bell()
     :kettle => kettle()
+    :boot => boot()
     :cone => cone()
     :tyre => tyre()
   }
@@ -119,6 +123,25 @@ fn bathtub() -> List<Shape> {
   ]
 }
 
+fn gate() -> List<Shape> {
+  bars = repeated(7, n => "M{-60.0 + 20.0 * n} 34 V{-36.0 + 4.0 * (n - 3.0).abs()} ")
+  spikes = repeated(7, n => "M{-60.0 + 20.0 * n} {-46.0 + 4.0 * (n - 3.0).abs()} l5 11 h-10 Z ")
+  [
+    :line(0x86a9a0, 3.0, bars + circle(-30.0, -4.0, 8.0) + circle(30.0, -4.0, 8.0)),
+    :line(0x6b948a, 6.0, "M-81 -36 V42 M81 -36 V42 M-81 -16 H81 M-81 34 H81"),
+    :fill(rust, spikes),
+  ]
+}
+
+fn churn() -> List<Shape> {
+  [
+    :line(dull_steel, 4.0, "M-24 -18 q-22 -4 -18 12 l10 4 M24 -18 q22 -4 18 12 l-10 4"),
+    :fill(0xb4bfc4, "M-17 -36 H17 V-26 L32 -8 V43 H-32 V-8 L-17 -26 Z"),
+    :line(dull_steel, 5.0, "M-32 -6 H32 M-32 41 H32"),
+    :line(steel, 8.0, "M-20 -39 H20"),
+  ]
+}
+
 fn pram() -> List<Shape> {
   parts: List<Shape> = [
     :line(steel, 3.5, "M-26 31 L12 10 M24 31 L-14 10 M34 -8 L46 -34 h9"),
@@ -182,6 +205,14 @@ fn kettle() -> List<Shape> {
     :line(0xd9814c, 9.0, "M24 24 Q42 20 41 0 q0 -10 9 -13"),
     :fill(0xe58f58, "M-44 41 Q-48 -14 -6 -14 Q36 -14 32 41 Z" + circle(-6.0, -18.0, 5.0)),
     :line(0xffd2ac, 1.9, "M-34 16 q2 -14 11 -19 M-24 -8 H12"),
+  ]
+}
+
+fn boot() -> List<Shape> {
+  [
+    :fill(0x6f8f4a, "M-38 -40 H4 L2 4 Q16 12 36 16 Q47 20 46 35 H-36 Q-31 0 -38 -40 Z"),
+    :line(0xa5c17d, 5.0, "M-38 -39 H4"),
+    :fill(leather, "M-37 34 H47 V42 H-8 L-14 38 V43 H-37 Z"),
   ]
 }
 

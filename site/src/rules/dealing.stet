@@ -13,11 +13,11 @@ const hook_count = 17
 
 // These fill the mud from bank to bank. Only iron lies higher, so that nothing which the magnet
 // can't lift ever buries something that it can.
-const sunken: List<Kind> = [:cup, :bell, :kettle, :tyre, :tyre, :cone, :safe]
-const cycles: List<Kind> = [:bicycle, :bicycle, :racer, :tandem, :penny_farthing]
+const sunken: List<Kind> = [:cup, :bell, :kettle, :boot, :tyre, :cone, :safe]
+const cycles: List<Kind> = [:bicycle, :delivery_bike, :racer, :tandem, :penny_farthing]
 
 const clutter: List<Kind> = [
-  :anchor, :handcart, :bathtub, :pram, :trolley, :trolley, :bedspring, :bedspring, :oil_drum,
+  :anchor, :handcart, :bathtub, :pram, :trolley, :churn, :bedspring, :gate, :oil_drum,
 ]
 
 pub fn deal(number: HeapNumber) -> Heap {

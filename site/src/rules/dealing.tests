@@ -19,3 +19,7 @@ test "the first player can't simply take a prize" (number: HeapNumber) {
   game = Game { heap: deal(number), turn: :left }
   expect not game.lifts().is_empty() and game.lifts().all(lift => game.gain(lift) < 20)
 }
+
+test "no two pieces share a name, so the page's words are never ambiguous" (number: HeapNumber) {
+  expect Set.of(deal(number).pieces.map(piece => piece.kind.label)).size == 20
+}

@@ -7,6 +7,7 @@ pub const crane_limit = 100
 // to be taken to the tip. A width is a number of the canal's columns.
 pub table Kind   | label: Str       | weight: Int | value: Int | width: Int | is_iron: Bool {
   bicycle        | "bicycle"        | 15          | 20         | 3          | true
+  delivery_bike  | "delivery bike"  | 25          | 25         | 3          | true
   racer          | "racing bike"    | 10          | 30         | 3          | true
   tandem         | "tandem"         | 30          | 35         | 4          | true
   penny_farthing | "penny-farthing" | 25          | 45         | 2          | true
@@ -14,6 +15,8 @@ pub table Kind   | label: Str       | weight: Int | value: Int | width: Int | is
   anchor         | "anchor"         | 55          | 12         | 2          | true
   handcart       | "handcart"       | 45          | 8          | 3          | true
   bathtub        | "bathtub"        | 65          | 7          | 3          | true
+  gate           | "garden gate"    | 40          | 6          | 3          | true
+  churn          | "milk churn"     | 15          | 5          | 2          | true
   pram           | "pram"           | 20          | 6          | 2          | true
   trolley        | "trolley"        | 25          | 4          | 2          | true
   bedspring      | "bedspring"      | 35          | 3          | 3          | true
@@ -21,6 +24,7 @@ pub table Kind   | label: Str       | weight: Int | value: Int | width: Int | is
   cup            | "silver cup"     | 5           | 40         | 2          | false
   bell           | "brass bell"     | 25          | 30         | 2          | false
   kettle         | "copper kettle"  | 5           | 15         | 2          | false
+  boot           | "old boot"       | 5           | -2         | 2          | false
   cone           | "traffic cone"   | 10          | -5         | 2          | false
   tyre           | "tyre"           | 20          | -10        | 2          | false
 }
