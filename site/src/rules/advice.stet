@@ -36,10 +36,5 @@ pub fn safe_waits(game: Game) -> List<Move> {
 // The pieces that are buried now, and would be exposed after the move.
 pub fn uncovered_by(game: Game, move: Move) -> List<Int> {
   next = game.after(move)
-  var found = List<Int>()
-  for id in 0..game.heap.pieces.size {
-    if next.heap.is_exposed(id) and not game.heap.is_exposed(id) { found.push(id) }
-  }
-
-  found
+  game.heap.ids().filter(id => next.heap.is_exposed(id) and not game.heap.is_exposed(id))
 }

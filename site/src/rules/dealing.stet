@@ -38,10 +38,8 @@ fn opens_well(heap: Heap) -> Bool {
   lifts.size >= 2
     and lifts.all(lift => game.gain(lift) < prize_value)
     and lifts.any(lift => lift is :lift(id) and heap.load(id).size > 1)
-    and ids(heap.pieces).any(id => heap.obstacle(id) == :too_heavy)
+    and heap.ids().any(id => heap.obstacle(id) == :too_heavy)
 }
-
-fn ids(pieces: [Piece]) -> List<Int> { List.filled_by(pieces.size, id => Int(id)) }
 
 fn pile_up(edit rng: Rng) -> List<Piece> {
   var pieces = List<Piece>(), skyline = Skyline()

@@ -41,6 +41,7 @@ pub fn Heap.new(pieces: [Piece], hooks: [Hook]) -> Heap {
   Heap { pieces, hooks }
 }
 
+pub fn Heap.ids(self) -> List<Int> { List.filled_by(@pieces.size, id => Int(id)) }
 pub fn Heap.holds(self, id: Int) -> Bool { is_there(@pieces, id) }
 
 // Whether the piece is in the canal with nothing over it.
@@ -61,6 +62,8 @@ pub fn Heap.lies_over(self, upper: Int, lower: Int) -> Bool {
     and @holds(lower)
     and @pieces[upper].shares_a_column(@pieces[lower])
 }
+
+pub fn Heap.lying_over(self, id: Int) -> List<Int> { @ids().filter(other => @lies_over(other, id)) }
 
 // Whether the magnet can get hold of the piece, whatever hangs from it.
 pub fn Heap.can_grip(self, id: Int) -> Bool {

@@ -1,0 +1,35 @@
+// One game from its deal to now: who is playing, and the moves that they've made.
+import ./dealing { HeapNumber, deal }
+import ./game { Game, Move }
+import ./heap { Side }
+import ./rival { Rival }
+
+// A rival plays from the right bank. With none, two people share the page.
+pub data Setup { heap_number: HeapNumber, rival: Rival?, starter: Side }
+
+pub fn Setup.rival_on(self, side: Side) -> Rival? {
+  if side == :right { @rival } else { none }
+}
+
+pub data Turn { before: Game, move: Move }
+
+pub type Bout { pub readonly setup: Setup, pub readonly game: Game, pub readonly turns: List<Turn> }
+
+pub fn Bout.new(setup: Setup) -> Bout {
+  Bout { setup, game: Game { heap: deal(setup.heap_number), turn: setup.starter }, turns: [] }
+}
+
+// Returns false, and changes nothing, if the move is against the rules.
+pub fn Bout.play(edit self, move: Move) -> Bool {
+  claim result == (old @game).allows(move)
+  claim if result {
+    @turns == old @turns + [Turn { before: old @game, move }]
+  } else {
+    identical(self, old self)
+  }
+
+  turn = Turn { before: copy @game, move }
+  if not @game.play(move) { return false }
+  @turns.push(turn)
+  true
+}

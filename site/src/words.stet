@@ -1,0 +1,104 @@
+// The page's sentences about a game.
+import ./rules/advice { best_lift, offers_a_prize, uncovered_by }
+import ./rules/bout { Setup, Turn }
+import ./rules/game { Game, Move }
+import ./rules/heap { Heap, Side }
+import ./rules/scrap { crane_limit, pounds }
+
+pub fn player(setup: Setup, side: Side) -> Text {
+  rival = setup.rival else return if side == :left { "Blue" } else { "Red" }
+  if side == :left { "You" } else { rival.label }
+}
+
+fn piece(heap: Heap, id: Int) -> Text { "the {heap.pieces[id].kind.label}" }
+
+fn pieces(heap: Heap, ids: [Int]) -> Text {
+  names = ids.map(id => piece(heap, id))
+  if names.size < 2 { return names.join("") }
+  "{names[..names.size - 1].join(", ")} and {names[names.size - 1]}"
+}
+
+// A move as an order, such as "Lift the pram".
+pub fn order(heap: Heap, move: Move) -> Text {
+  match move {
+    :lift(id) => "Lift {piece(heap, id)}"
+    :snip(hook) => "Snip {piece(heap, hook.to)} from {piece(heap, hook.from)}"
+  }
+}
+
+pub fn report(setup: Setup, turn: Turn) -> Text {
+  heap = turn.before.heap
+  deed = match turn.move {
+    :lift(id) => "lifted {pieces(heap, heap.load(id))} for {pounds(turn.before.gain(turn.move))}"
+    :snip(hook) => "snipped {piece(heap, hook.to)} from {piece(heap, hook.from)}"
+  }
+
+  "{player(setup, turn.before.turn)} {deed}."
+}
+
+pub fn whose_turn(setup: Setup, side: Side) -> Text {
+  if setup.rival is not none and side == :left {
+    "Your turn"
+  } else {
+    "{player(setup, side)}’s turn"
+  }
+}
+
+pub fn outcome(setup: Setup, game: Game) -> Text {
+  winner = game.leader() else return "It’s a draw"
+  margin = game.heap.haul(winner) - game.heap.haul(winner.other())
+  verb = if setup.rival is not none and winner == :left { "win" } else { "wins" }
+  "{player(setup, winner)} {verb} by {pounds(margin)}"
+}
+
+// Why the crane won't lift a piece, if it won't.
+pub fn refusal(heap: Heap, id: Int) -> Text? {
+  match try heap.obstacle(id) {
+    :gone => "It has already been lifted."
+    :not_iron => {
+      holders = heap.hooks.filter(hook => hook.to == id).map(hook => hook.from)
+      if holders.is_empty() {
+        return "It isn’t iron and hangs from nothing, so it stays in the mud."
+      }
+
+      "It isn’t iron, so it only comes up on a hook. It hangs from {pieces(heap, holders)}."
+    }
+    :buried => "It’s buried under {pieces(heap, heap.lying_over(id))}."
+    :too_heavy =>
+      "That’s {heap.weight(heap.load(id)) - crane_limit} kg more than the crane can bear."
+  }
+}
+
+pub type Tone = good | risky | refused
+pub data Remark { text: Text, tone: Tone? = none }
+
+// What would come of a move.
+pub fn forecast(setup: Setup, game: Game, move: Move) -> List<Remark> {
+  if move is :lift(id) and refusal(game.heap, id) is some(text) {
+    return [Remark { text, tone: :refused }]
+  }
+
+  var remarks = List<Remark>()
+  uncovered = uncovered_by(game, move)
+  if not uncovered.is_empty() {
+    remarks.push(Remark { text: "Uncovers {pieces(game.heap, uncovered)}." })
+  }
+
+  remarks.push(reply(setup, game.after(move), is_a_wait: move is :snip(_)))
+  remarks
+}
+
+fn reply(setup: Setup, next: Game, is_a_wait: Bool = false) -> Remark {
+  if next.is_over() { return Remark { text: "Ends the game." } }
+  other = player(setup, next.turn)
+  if offers_a_prize(next) and best_lift(next) is some(:lift(id)) {
+    prize = pounds(next.gain(:lift(id)))
+    return Remark {
+      text: "{other} could then lift {piece(next.heap, id)} for {prize}.",
+      tone: :risky,
+    }
+  }
+
+  opening = if is_a_wait { "A safe wait. " } else { "" }
+  Remark { text: "{opening}{other} would have no prize to lift.", tone: :good }
+}
