@@ -5,6 +5,11 @@
 :root {
   --font-heading: Rockwell, "Roboto Slab", "DejaVu Serif", Georgia, serif;
   --header-height: 3.5rem;
+  --paper: #fff6e0;
+  --panel: #1c2830;
+  --good: #7fe0a8;
+  --risky: #ffc15e;
+  --refused: #ff8f80;
 }
 
 html, body { background: #121a20 }
@@ -26,15 +31,93 @@ html, body { background: #121a20 }
   min-height: var(--header-height);
 }
 
-h1 { margin: 0; font-size: 1.5rem; color: #fff6e0 }
+h1 { margin: 0; font-size: 1.5rem; color: var(--paper) }
 
 main {
   display: grid;
-  grid-template-columns: minmax(0, 1fr) 20rem;
-  gap: 1rem;
-  align-items: start;
+  grid-template:
+    "stage scores" auto
+    "stage trace" auto
+    "stage log" minmax(0, 1fr)
+    / minmax(0, 1fr) 20rem;
+  gap: 0.75rem 1rem;
 }
 
-.stage { position: relative; overflow: clip; border-radius: 0.75rem }
+.left { --side: #6cb8ff }
+.right { --side: #ff8a6b }
+
+/* The picture */
+
+.stage { grid-area: stage; align-self: start; position: relative; overflow: clip; border-radius: 0.75rem }
 .picture { position: relative; aspect-ratio: 1200 / 860 }
 .picture canvas { position: absolute; inset: 0; width: 100%; height: 100% }
+
+.target, .target:hover, .target:active {
+  position: absolute;
+  min-width: 0;
+  min-height: 0;
+  padding: 0;
+  border: 0;
+  background: none;
+  cursor: help;
+  touch-action: manipulation;
+  -webkit-tap-highlight-color: transparent;
+}
+
+.target.ring { border-radius: 50% }
+.target.allowed { cursor: pointer }
+
+/* The score */
+
+.scores { grid-area: scores; display: grid; grid-template-columns: 1fr 1fr; gap: 0.5rem }
+
+.score {
+  display: grid;
+  margin: 0;
+  padding: 0.5rem 0.875rem;
+  border: 2px solid transparent;
+  border-radius: 0.75rem;
+  background: var(--panel);
+  color: var(--side);
+  transition: border-color 0.2s;
+}
+
+.score.to-move { border-color: var(--side) }
+.score span { font-weight: 600 }
+.score strong { font: 700 1.875rem/1.15 var(--font-heading); color: var(--paper) }
+
+/* The trace */
+
+.trace {
+  grid-area: trace;
+  display: flex;
+  flex-direction: column;
+  gap: 0.5rem;
+  min-height: 18rem;
+  padding: 0.875rem 1rem;
+  border-radius: 0.75rem;
+  background: var(--panel);
+}
+
+.trace h2 { margin: 0; font-size: 1.125rem; color: var(--paper) }
+.trace p { margin: 0 }
+.trace b { color: var(--paper) }
+
+.totals { display: flex; flex-wrap: wrap; align-items: baseline; justify-content: space-between; --fill: var(--good) }
+.totals.refused { --fill: var(--refused); color: var(--refused) }
+.totals strong { font: 700 1.5rem var(--font-heading); color: var(--paper) }
+.gauge { flex-basis: 100%; height: 0.5rem; margin-top: 0.25rem; border-radius: 1rem; background: #0d1317 }
+.gauge span { display: block; height: 100%; border-radius: inherit; background: var(--fill) }
+
+.load { display: flex; flex-wrap: wrap; gap: 0.25rem; margin: 0; padding: 0; list-style: none }
+.load li { margin: 0; padding: 0.0625rem 0.5rem; border-radius: 0.375rem; background: #2b3b45; font-size: 0.8125rem }
+
+.remark[data-tone="good"] { color: var(--good) }
+.remark[data-tone="risky"] { color: var(--risky) }
+.remark[data-tone="refused"] { color: var(--refused) }
+
+/* The log takes whatever height the picture leaves it. */
+
+.log { grid-area: log; contain: size; overflow-y: auto; margin: 0; padding: 0; list-style: none; font-size: 0.8125rem }
+.log li { margin: 0 0 0.375rem; padding-left: 0.625rem; border-left: 3px solid var(--side); color: var(--muted-foreground) }
+.log li:first-child { color: var(--paper) }

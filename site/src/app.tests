@@ -1,12 +1,78 @@
-import test_tabs { css, open_tab, wait }
+// These play heap 1, whose top is like this. An arrow is a hook, and (…) is buried.
+//
+//   milk churn 15 kg £5  →  anchor 55 kg £12
+//   oil drum 30 kg £2    →  (handcart 45 kg £8)  →  (tandem)
+//   bedspring 35 kg £3   →  (tandem)
+//   pram 20 kg £6        →  (bathtub)
+//   and in a loop, (tandem 30 kg £35)  →  (bathtub 65 kg £7)  →  (delivery bike 25 kg £25)  →  (tandem)
+import test_tabs { BrowserTab, css, open_tab, wait }
 
 with test_tabs
 
+fn open_game() -> BrowserTab { open_tab("/") }
+
+fn play(tab: BrowserTab, move: Str) { tab.click(move) }
+
+fn scores(tab: BrowserTab) -> List<Text> { tab.texts(css(".score")) }
+fn remarks(tab: BrowserTab) -> List<Text> { tab.texts(css(".remark")) }
+fn log(tab: BrowserTab) -> List<Text> { tab.texts(css(".log li")) }
+
 test "the picture has a blue sky over brown mud" {
-  tab = open_tab("/")
+  tab = open_game()
   wait(100ms)
   box = tab.bounding_box(css("#backdrop"))
   sky = tab.color_at(css("#backdrop"), box.width / 2.0, box.height * 0.1)
   mud = tab.color_at(css("#backdrop"), box.width * 0.4, box.height * 0.99)
   expect sky.b > sky.r and mud.r > mud.b
+}
+
+test "pointing at a piece traces its load, and pointing away stops" {
+  tab = open_game()
+  tab.hover("Lift the milk churn")
+  expect tab.texts(css(".load li")) == ["milk churn 15 kg", "anchor 55 kg"]
+  expect tab.texts(css(".totals")) == ["£17 70 of 100 kg"]
+  expect remarks(tab)
+    == ["Uncovers the handcart and the tandem.", "Red would have no prize to lift."]
+  tab.hover(css("h1"))
+  expect tab.texts(css(".trace h2")) == ["Blue’s turn"]
+}
+
+test "a lift takes the whole load, and passes the turn" {
+  tab = open_game()
+  play(tab, "Lift the milk churn")
+  expect scores(tab) == ["Blue £17", "Red £0"]
+  expect log(tab) == ["Blue lifted the milk churn and the anchor for £17."]
+  expect tab.texts(css(".to-move")) == ["Red £0"]
+  expect tab.count("Lift the anchor") == 0 and tab.count("Lift the pram") == 1
+}
+
+test "a loop is counted once, and a load that's too heavy is refused without costing the turn" {
+  tab = open_game()
+  play(tab, "Lift the bedspring")
+  expect tab.texts(css(".totals")) == ["£70 155 of 100 kg"]
+  expect remarks(tab) == ["That’s 55 kg more than the crane can bear."]
+  expect tab.texts(css(".to-move")) == ["Blue £0"] and log(tab).is_empty()
+}
+
+test "a buried piece and one that isn't iron are refused" {
+  tab = open_game()
+  play(tab, "Lift the bicycle")
+  expect remarks(tab) == ["It’s buried under the handcart and the oil drum."]
+  play(tab, "Lift the tyre")
+  expect remarks(tab)
+    == ["It isn’t iron, so it only comes up on a hook. It hangs from the racing bike."]
+  expect log(tab).is_empty()
+}
+
+test "a snip can free a prize for the other player, as the trace warns" {
+  tab = open_game()
+  tab.hover("Snip the bathtub from the tandem")
+  expect remarks(tab) == ["Red could then lift the bedspring for £38."]
+  play(tab, "Snip the bathtub from the tandem")
+  play(tab, "Lift the bedspring")
+  expect scores(tab) == ["Blue £0", "Red £38"]
+  expect log(tab) == [
+    "Red lifted the bedspring and the tandem for £38.",
+    "Blue snipped the bathtub from the tandem.",
+  ]
 }

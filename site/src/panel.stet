@@ -1,0 +1,78 @@
+// What's written beside the picture: the score, the trace of a move, and the moves so far.
+import ./rules/game { Move }
+import ./rules/heap { Side }
+import ./rules/scrap { crane_limit, pounds }
+import ./session
+import ./words
+
+pub view Scores() {
+  <section class="scores" aria-label="Hauls">
+    for side in Side.all {
+      <p
+        class="score {side.name}"
+        class.to-move={session.game.turn == side and not session.game.is_over()}
+      >
+        <span>{words.player(session.setup, side)}</span>
+        " "
+        <strong>{pounds(session.game.heap.haul(side))}</strong>
+      </p>
+    }
+  </section>
+}
+
+pub view Trace() {
+  <section class="trace" aria-label="Trace">
+    if session.game.is_over() {
+      <h2>{words.outcome(session.setup, session.game)}</h2>
+    } else if session.aim is some(move) {
+      <h2>{words.order(session.game.heap, move)}</h2>
+      if move is :lift(id) and session.game.heap.holds(id) { <Load id={id}/> }
+      <Forecast move={move}/>
+    } else {
+      <h2>{words.whose_turn(session.setup, session.game.turn)}</h2>
+      <Guidance/>
+    }
+  </section>
+}
+
+view Guidance() {
+  <p>
+    <b>"Lift"</b>
+    " a piece with a pale tag. All that hangs from it comes too, up to {crane_limit} kg."
+  </p>
+  <p>"Or " <b>"snip"</b> " a hook at its ring. The arrow points to what hangs."</p>
+  <p class="muted">"Point at anything to trace it first."</p>
+}
+
+view Load(id: Int) {
+  live heap = session.game.heap
+  live load = if @heap.holds(id) { @heap.load(id) } else { [] }
+  live weight = @heap.weight(@load)
+
+  <p class="totals" class.refused={@weight > crane_limit}>
+    <strong>{pounds(@heap.value(@load))}</strong>
+    " "
+    <span>"{@weight} of {crane_limit} kg"</span>
+    <span class="gauge"><span style.width="{min(100 * @weight / crane_limit, 100)}%"></span></span>
+  </p>
+  <ul class="load">
+    for piece in @load {
+      kind = @heap.pieces[piece].kind
+      <li>"{kind.label} " <small>"{kind.weight} kg"</small></li>
+    }
+  </ul>
+}
+
+view Forecast(move: Move) {
+  for at, remark in words.forecast(session.setup, session.game, move) key at {
+    <p class="remark" data-tone={remark.tone?.name}>{remark.text}</p>
+  }
+}
+
+pub view Log() {
+  <ol class="log" reversed aria-label="Moves so far" tabindex="0">
+    for at, turn in reverse session.bout.turns key at {
+      <li class={turn.before.turn.name}>{words.report(session.setup, turn)}</li>
+    }
+  </ol>
+}

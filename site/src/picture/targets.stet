@@ -1,0 +1,30 @@
+// The places in the picture that can be pointed at, each of which stands for a move.
+import ../rules/game { Move }
+import ../rules/heap { Heap }
+import ./chains { bows, curve, ring_radius }
+import ./geometry { Point, level_height, point }
+import ./layout { poses, span }
+
+pub data Target { key id: Text, move: Move, middle: Point, size: Point }
+
+// The pieces come from the top of the heap down. The rings come after them, and so lie over them.
+pub fn targets(heap: Heap) -> List<Target> {
+  placed = poses(heap)
+  var found = List<Target>()
+  for id, piece in reverse heap.pieces {
+    if not heap.holds(id) { continue }
+    size = point(span(piece), level_height)
+    found.push(Target { id: "piece-{id}", move: :lift(id), middle: placed[id].at, size })
+  }
+
+  for hook, bow in bows(heap, placed) {
+    found.push(Target {
+      id: "hook-{hook.from}-{hook.to}",
+      move: :snip(hook),
+      middle: curve(hook, placed, bow).ring,
+      size: point(2.6, 2.6) * ring_radius,
+    })
+  }
+
+  found
+}
