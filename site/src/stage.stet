@@ -1,18 +1,40 @@
 // The canal, drawn on canvases that fit the window.
 import browser
 import ./picture/backdrop { backdrop }
-import ./picture/geometry { height, width }
+import ./picture/geometry { blend, height, parked_y, point, width }
 import ./picture/painter { paint }
 import ./picture/scene { still }
 import ./picture/pen { draw, fresh_pen }
 import ./picture/targets { Target, targets }
+import ./picture/tracing { traced }
 import ./session
 import ./words
 
 // How wide the picture is, in the screen's own pixels.
 var pixels = 0.0
 
-live scene = still(session.game.heap)
+// How far along the gantry the crane is, and where it's heading.
+var crane_x = width / 2.0
+
+live crane_goal = match session.aim {
+  some(:lift(id)) if session.game.heap.can_grip(id) => @at_rest.sprites[id].pose.at.x
+  else => @crane_x
+}
+
+live at_rest = still(session.game)
+live lit = if session.aim is some(move) { traced(@at_rest, session.game, move) } else { @at_rest }
+live scene = @lit.with_magnet(point(@crane_x, parked_y))
+
+task drive_crane {
+  run while (@crane_goal - @crane_x).abs() > 0.5
+
+  var last_frame = await Window.next_frame()
+  loop {
+    now = await Window.next_frame()
+    @crane_x = blend(@crane_goal, @crane_x, ((last_frame - now) / 90.0).exp())
+    last_frame = now
+  }
+}
 
 fn watch_size(picture: HTMLElement) {
   ResizeObserver(_ => @pixels = min(F64(picture.client_width) * window.device_pixel_ratio, 2400.0))

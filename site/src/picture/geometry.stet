@@ -23,6 +23,7 @@ pub const level_height = 100.0
 pub const heap_left: F64 = (width - column_width * F64(columns)) / 2.0
 
 pub const beam_y = 52.0
+pub const parked_y = 142.0
 pub const bank_y = 350.0
 pub const bed_y = 822.0
 pub const left_wall: F64 = heap_left - 10.0

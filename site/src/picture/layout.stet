@@ -22,7 +22,7 @@ pub fn poses(heap: Heap) -> List<Pose> {
     found.push(match piece.taken_by {
       none => lying(id, piece, rest)
       some(side) => Pose {
-        at: skip_at(side) + point(26.0 * wobble(id), -10.0 + 12.0 * wobble(id + 50)),
+        at: skip_at(side) + point(22.0 * wobble(id), -20.0 + 14.0 * wobble(id + 50)),
         angle: 0.7 * wobble(id + 100),
         scale: 0.5,
       }

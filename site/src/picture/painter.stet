@@ -1,10 +1,12 @@
 // Paints a scene.
 import browser
+import ../rules/heap { Side }
 import ../rules/scrap { pounds, prize_value }
 import ./artwork { artwork }
 import ./chains { Curve, ring_radius }
 import ./geometry { point }
 import ./layout { tag_at }
+import ./machinery { paint_crane, paint_skip }
 import ./pen { Pen, fill, line, placed, text_width, write }
 import ./scene { Scene, Sprite }
 import ./shapes { Color, Shape, circle, ink, mix, oval, paper, plate }
@@ -13,22 +15,39 @@ const gloom: Color = 0x1f2e35
 const chain_color: Color = 0xd9cdb4
 
 pub fn paint(pen: Pen, scene: Scene) {
-  for id, sprite in scene.sprites { paint_sprite(pen, sprite, is_mirrored: id % 3 == 1) }
-  for chain in scene.chains { paint_chain(pen, scene.curve_of(chain), chain_color) }
+  // What's lit up goes in front.
+  for is_lit in [false, true] {
+    for id, sprite in scene.sprites {
+      if (sprite.glow is not none) == is_lit { paint_sprite(pen, sprite, is_mirrored: id % 3 == 1) }
+    }
+  }
+
+  for side in Side.all { paint_skip(pen, side) }
+  is_tracing = scene.sprites.any(sprite => sprite.glow is not none)
+  plain = if is_tracing { mix(chain_color, gloom, 0.45) } else { chain_color }
+  for chain in scene.chains {
+    paint_chain(pen, scene.curve_of(chain), chain.color else plain)
+  }
+
   for sprite in scene.sprites {
     if sprite.has_tag {
       placed(pen, tag_at(sprite.pose), () => paint_tag(pen, sprite))
     }
   }
 
-  for chain in scene.chains { paint_ring(pen, scene.curve_of(chain), chain_color) }
+  for chain in scene.chains {
+    paint_ring(pen, scene.curve_of(chain), chain.color else plain)
+  }
+
+  paint_crane(pen, scene.crane)
 }
 
 fn paint_sprite(pen: Pen, sprite: Sprite, is_mirrored: Bool = false) {
   shapes = artwork(sprite.kind)
-  shade = 0.45 * sprite.shade
+  shade = if sprite.glow is none { 0.45 * sprite.shade } else { 0.0 }
   placed(pen, sprite.pose.at, angle: sprite.pose.angle, scale: sprite.pose.scale, () => {
     if is_mirrored { pen.scale(-1, 1) }
+    if sprite.glow is some(glow) { outline(pen, shapes, glow, 10.0) }
     outline(pen, shapes, ink, 4.0)
     for shape in shapes {
       match shape {

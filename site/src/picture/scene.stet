@@ -1,25 +1,35 @@
 // All that one frame shows in front of the backdrop, as a plain value.
-import ../rules/heap { Heap }
+import ../rules/game { Game }
+import ../rules/heap { Side }
 import ../rules/scrap { Kind }
 import ../rules/tangle { Hook }
 import ./chains { Curve, bows, curve }
 import ./geometry { Point }
 import ./layout { Pose, poses }
+import ./shapes { Color }
 
 // `shade` runs from 0 for a piece in the open to 1 for one that's buried.
-pub data Sprite { kind: Kind, pose: Pose, shade: F64, has_tag: Bool }
+pub data Sprite { kind: Kind, pose: Pose, shade: F64, has_tag: Bool, glow: Color? = none }
 
-pub data Chain { hook: Hook, bow: Point }
+pub data Chain { hook: Hook, bow: Point, color: Color? = none }
+
+// `magnet` is the middle of the magnet's face, and `reading` is the weight on the crane's dial.
+pub data Crane { magnet: Point = Point {}, driver: Side, reading: Int = 0 }
 
 // There's a sprite for each piece, in the heap's order.
-pub data Scene { sprites: List<Sprite>, chains: List<Chain> }
+pub data Scene { sprites: List<Sprite>, chains: List<Chain>, crane: Crane }
 
 pub fn Scene.curve_of(self, chain: Chain) -> Curve {
   curve(chain.hook, @sprites.map(sprite => sprite.pose), chain.bow)
 }
 
+pub fn Scene.with_magnet(self, magnet: Point) -> Scene {
+  Scene { ..self, crane: Crane { ..@crane, magnet } }
+}
+
 // The heap as it lies between moves.
-pub fn still(heap: Heap) -> Scene {
+pub fn still(game: Game) -> Scene {
+  heap = game.heap
   placed = poses(heap)
   var sprites = List<Sprite>()
   for id, pose in placed {
@@ -27,5 +37,6 @@ pub fn still(heap: Heap) -> Scene {
     sprites.push(Sprite { kind: heap.pieces[id].kind, pose, shade, has_tag: heap.holds(id) })
   }
 
-  Scene { sprites, chains: bows(heap, placed).map((hook, bow) => Chain { hook, bow }) }
+  chains = bows(heap, placed).map((hook, bow) => Chain { hook, bow })
+  Scene { sprites, chains, crane: Crane { driver: game.turn } }
 }

@@ -5,6 +5,9 @@ pub type Color = Int where 0 <= it <= 0xffffff
 
 pub const ink: Color = 0x14191f
 pub const paper: Color = 0xfff6e0
+pub const good: Color = 0x6fe3a1
+pub const risky: Color = 0xffb938
+pub const refused: Color = 0xff6f5e
 
 pub fn mix(from: Color, to: Color, share: F64) -> Color {
   var mixed = 0

@@ -1,0 +1,42 @@
+// Lights up what a move would bring with it, and any prize that it would leave.
+import ../rules/advice { best_lift, offers_a_prize }
+import ../rules/game { Game, Move }
+import ./scene { Scene }
+import ./shapes { Color, good, paper, refused, risky }
+
+pub fn traced(take scene: Scene, game: Game, move: Move) -> Scene {
+  match move {
+    :lift(id) if game.heap.holds(id) => {
+      load = game.heap.load(id)
+      light_up(edit scene, load, match game.heap.obstacle(id) {
+        none => good
+        some(:too_heavy) => refused
+        else => paper
+      })
+
+      if game.heap.can_grip(id) { scene.crane.reading = game.heap.weight(load) }
+    }
+    :snip(hook) if game.allows(move) => {
+      for id in [hook.from, hook.to] { scene.sprites[id].glow = paper }
+    }
+    else => return scene
+  }
+
+  next = game.after(move)
+  if game.allows(move) and offers_a_prize(next) and best_lift(next) is some(:lift(id)) {
+    light_up(edit scene, next.heap.load(id), risky)
+  }
+
+  for edit chain in scene.chains {
+    if move == :snip(chain.hook) { chain.color = refused }
+  }
+
+  scene
+}
+
+fn light_up(edit scene: Scene, load: [Int], color: Color) {
+  for id in load { scene.sprites[id].glow = color }
+  for edit chain in scene.chains {
+    if load.has(chain.hook.from) and load.has(chain.hook.to) { chain.color = color }
+  }
+}

@@ -1,0 +1,34 @@
+import ../rules/samples { game_of, snip }
+import ./scene { still }
+
+// The pram lies on the racing bike, and is hooked to the cone. The safe is hooked to the anchor.
+fn sample() -> Game {
+  game_of([(:cone, 0), (:racer, 2), (:pram, 2), (:safe, 6), (:anchor, 8)], hooks: [(2, 0), (3, 4)])
+}
+
+fn trace_of(move: Move) -> Scene { traced(still(sample()), sample(), move) }
+
+test "a load that can be lifted is green, and the prize that it would leave is amber" {
+  scene = trace_of(:lift(2))
+  expect scene.sprites.map(sprite => sprite.glow)
+    == [some(good), some(risky), some(good), none, none]
+  expect scene.chains.map(chain => chain.color) == [some(good), none]
+  expect scene.crane.reading == 30
+}
+
+test "a load that's too heavy is red" {
+  scene = trace_of(:lift(3))
+  expect scene.sprites.map(sprite => sprite.glow)
+    == [none, none, none, some(refused), some(refused)]
+  expect scene.crane.reading == 135
+}
+
+test "the dial doesn't weigh a piece that the magnet can't get at" {
+  expect trace_of(:lift(1)).crane.reading == 0 and trace_of(:lift(1)).sprites[1].glow == paper
+}
+
+test "a snip marks its own chain, its ends, and the prize that it would free" {
+  scene = trace_of(snip(3, 4))
+  expect scene.sprites.map(sprite => sprite.glow) == [none, none, none, some(risky), some(paper)]
+  expect scene.chains.map(chain => chain.color) == [none, some(refused)]
+}
