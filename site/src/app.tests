@@ -9,9 +9,16 @@ import test_tabs { BrowserTab, css, open_tab, wait }
 
 with test_tabs
 
-fn open_game() -> BrowserTab { open_tab("/") }
+fn open_game() -> BrowserTab {
+  tab = open_tab("/")
+  tab.set_frame_rate(4)
+  tab
+}
 
-fn play(tab: BrowserTab, move: Str) { tab.click(move) }
+fn play(tab: BrowserTab, move: Str) {
+  tab.click(move)
+  wait(3200ms)
+}
 
 fn scores(tab: BrowserTab) -> List<Text> { tab.texts(css(".score")) }
 fn remarks(tab: BrowserTab) -> List<Text> { tab.texts(css(".remark")) }
@@ -75,4 +82,22 @@ test "a snip can free a prize for the other player, as the trace warns" {
     "Red lifted the bedspring and the tandem for £38.",
     "Blue snipped the bathtub from the tandem.",
   ]
+}
+
+test "the score waits for the load to land, and no move can be made meanwhile" {
+  tab = open_game()
+  tab.click("Lift the anchor")
+  tab.click("Lift the milk churn")
+  wait(1s)
+  expect scores(tab) == ["Blue £0", "Red £0"] and log(tab).is_empty()
+  wait(2200ms)
+  expect log(tab) == ["Blue lifted the anchor for £12."]
+}
+
+test "a move can be made while the crane is still straining at a refused one" {
+  tab = open_game()
+  tab.click("Lift the bedspring")
+  wait(300ms)
+  play(tab, "Lift the anchor")
+  expect log(tab) == ["Blue lifted the anchor for £12."]
 }

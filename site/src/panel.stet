@@ -71,7 +71,7 @@ view Forecast(move: Move) {
 
 pub view Log() {
   <ol class="log" reversed aria-label="Moves so far" tabindex="0">
-    for at, turn in reverse session.bout.turns key at {
+    for at, turn in reverse session.turns key at {
       <li class={turn.before.turn.name}>{words.report(session.setup, turn)}</li>
     }
   </ol>

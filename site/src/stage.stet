@@ -16,14 +16,18 @@ var pixels = 0.0
 // How far along the gantry the crane is, and where it's heading.
 var crane_x = width / 2.0
 
-live crane_goal = match session.aim {
+live crane_goal = match session.show?.move else session.aim {
   some(:lift(id)) if session.game.heap.can_grip(id) => @at_rest.sprites[id].pose.at.x
   else => @crane_x
 }
 
 live at_rest = still(session.game)
 live lit = if session.aim is some(move) { traced(@at_rest, session.game, move) } else { @at_rest }
-live scene = @lit.with_magnet(point(@crane_x, parked_y))
+
+live scene = match session.show {
+  some(show) => show.frame(session.progress, @crane_x)
+  none => @lit.with_magnet(point(@crane_x, parked_y))
+}
 
 task drive_crane {
   run while (@crane_goal - @crane_x).abs() > 0.5

@@ -4,6 +4,7 @@ import ../rules/heap { Side }
 import ../rules/scrap { pounds, prize_value }
 import ./artwork { artwork }
 import ./chains { Curve, ring_radius }
+import ./flourishes { paint_flourish }
 import ./geometry { point }
 import ./layout { tag_at }
 import ./machinery { paint_crane, paint_skip }
@@ -22,13 +23,22 @@ pub fn paint(pen: Pen, scene: Scene) {
     }
   }
 
+  paint_tangle(pen, scene)
   for side in Side.all { paint_skip(pen, side) }
+  paint_crane(pen, scene.crane)
+  if scene.flourish is some(flourish) { paint_flourish(pen, flourish) }
+}
+
+// Tags go over the chains so that they can be read, and rings over both so that they can be found.
+fn paint_tangle(pen: Pen, scene: Scene) {
   is_tracing = scene.sprites.any(sprite => sprite.glow is not none)
   plain = if is_tracing { mix(chain_color, gloom, 0.45) } else { chain_color }
   for chain in scene.chains {
+    pen.global_alpha = chain.opacity
     paint_chain(pen, scene.curve_of(chain), chain.color else plain)
   }
 
+  pen.global_alpha = 1
   for sprite in scene.sprites {
     if sprite.has_tag {
       placed(pen, tag_at(sprite.pose), () => paint_tag(pen, sprite))
@@ -36,10 +46,10 @@ pub fn paint(pen: Pen, scene: Scene) {
   }
 
   for chain in scene.chains {
-    paint_ring(pen, scene.curve_of(chain), chain.color else plain)
+    if chain.has_ring {
+      paint_ring(pen, scene.curve_of(chain), chain.color else plain)
+    }
   }
-
-  paint_crane(pen, scene.crane)
 }
 
 fn paint_sprite(pen: Pen, sprite: Sprite, is_mirrored: Bool = false) {

@@ -11,13 +11,28 @@ import ./shapes { Color }
 // `shade` runs from 0 for a piece in the open to 1 for one that's buried.
 pub data Sprite { kind: Kind, pose: Pose, shade: F64, has_tag: Bool, glow: Color? = none }
 
-pub data Chain { hook: Hook, bow: Point, color: Color? = none }
+pub data Chain {
+  hook: Hook,
+  bow: Point,
+  color: Color? = none,
+  opacity: F64 = 1.0,
+  has_ring: Bool = true,
+}
 
 // `magnet` is the middle of the magnet's face, and `reading` is the weight on the crane's dial.
 pub data Crane { magnet: Point = Point {}, driver: Side, reading: Int = 0 }
 
+pub type Flourish =
+  | cutters(at: Point, progress: F64)
+  | takings(side: Side, value: Int, progress: F64)
+
 // There's a sprite for each piece, in the heap's order.
-pub data Scene { sprites: List<Sprite>, chains: List<Chain>, crane: Crane }
+pub data Scene {
+  sprites: List<Sprite>,
+  chains: List<Chain>,
+  crane: Crane,
+  flourish: Flourish? = none,
+}
 
 pub fn Scene.curve_of(self, chain: Chain) -> Curve {
   curve(chain.hook, @sprites.map(sprite => sprite.pose), chain.bow)
