@@ -33,6 +33,8 @@ html, body { background: #121a20 }
 
 h1 { margin: 0; font-size: 1.5rem; color: var(--paper) }
 
+.heap-number { margin: 0.25rem auto 0 0.75rem; white-space: nowrap }
+
 main {
   display: grid;
   grid-template:
@@ -101,6 +103,7 @@ main {
 
 .trace h2 { margin: 0; font-size: 1.125rem; color: var(--paper) }
 .trace p { margin: 0 }
+.trace .eyebrow { margin-bottom: -0.5rem; font-size: 0.8125rem; font-weight: 600; color: var(--side) }
 .trace b { color: var(--paper) }
 
 .totals { display: flex; flex-wrap: wrap; align-items: baseline; justify-content: space-between; --fill: var(--good) }
@@ -121,3 +124,8 @@ main {
 .log { grid-area: log; contain: size; overflow-y: auto; margin: 0; padding: 0; list-style: none; font-size: 0.8125rem }
 .log li { margin: 0 0 0.375rem; padding-left: 0.625rem; border-left: 3px solid var(--side); color: var(--muted-foreground) }
 .log li:first-child { color: var(--paper) }
+
+/* Dialogs */
+
+dialog label small { display: block }
+.pair { display: grid; grid-template-columns: 1fr 1fr; gap: 1rem; align-items: start }

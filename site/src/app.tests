@@ -5,13 +5,17 @@
 //   bedspring 35 kg £3   →  (tandem)
 //   pram 20 kg £6        →  (bathtub)
 //   and in a loop, (tandem 30 kg £35)  →  (bathtub 65 kg £7)  →  (delivery bike 25 kg £25)  →  (tandem)
-import test_tabs { BrowserTab, css, open_tab, wait }
+import test_tabs { BrowserTab, becomes_true, css, open_tab, wait }
 
 with test_tabs
 
-fn open_game() -> BrowserTab {
+fn open_game(against: Str = "A friend") -> BrowserTab {
   tab = open_tab("/")
   tab.set_frame_rate(4)
+  tab.click("New game")
+  tab.click(against)
+  tab.type("Heap number", "1")
+  tab.click("Start")
   tab
 }
 
@@ -100,4 +104,57 @@ test "a move can be made while the crane is still straining at a refused one" {
   wait(300ms)
   play(tab, "Lift the anchor")
   expect log(tab) == ["Blue lifted the anchor for £12."]
+}
+
+test "the first visit is a game against Nipper, who takes the prize that's left" {
+  tab = open_tab("/")
+  tab.set_frame_rate(4)
+  tab.click("Snip the bathtub from the tandem")
+  expect becomes_true(10s, () => log(tab).size == 2)
+  expect log(tab)[0] == "Nipper lifted the bedspring and the tandem for £38."
+  expect scores(tab) == ["You £0", "Nipper £38"]
+}
+
+test "the player can't move for the rival" {
+  tab = open_game(against: "Mags")
+  tab.click("Snip the old boot from the bicycle")
+  expect becomes_true(2s, () => tab.texts(css(".to-move")) == ["Mags £0"])
+  tab.click("Snip the bathtub from the tandem")
+  wait(10s)
+  expect log(tab).size == 2 and log(tab)[0].starts_with("Mags ")
+  expect tab.count("Snip the bathtub from the tandem") == 1
+}
+
+test "a new game drops a move that was under way, whoever was making it" {
+  tab = open_game(against: "Old Tom")
+  tab.click("Lift the anchor")
+  wait(each(1s, 3200ms, 4s, 4600ms))
+  tab.click("New game")
+  tab.type("Heap number", "42")
+  tab.click("Start")
+  wait(10s)
+  expect tab.is_visible("Heap 42") and log(tab).is_empty()
+  expect scores(tab) == ["You £0", "Old Tom £0"] and tab.texts(css(".trace h2")) == ["Your turn"]
+}
+
+test "a rival can have the first move" {
+  tab = open_game(against: "Mags")
+  tab.click("New game")
+  tab.type("First move", "Mags")
+  tab.click("Start")
+  wait(10s)
+  expect log(tab).size == 1 and log(tab)[0].starts_with("Mags ")
+}
+
+test "a game can't be started on a heap that doesn't exist, and Cancel keeps the old one" {
+  tab = open_game()
+  play(tab, "Lift the anchor")
+  tab.click("New game")
+  for number in ["", "0", "10000", "seven"] {
+    tab.type("Heap number", number)
+    expect tab.is_disabled("Start")
+  }
+
+  tab.click("Cancel")
+  expect scores(tab) == ["Blue £12", "Red £0"]
 }

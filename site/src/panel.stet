@@ -12,7 +12,7 @@ pub view Scores() {
         class="score {side.name}"
         class.to-move={session.game.turn == side and not session.game.is_over()}
       >
-        <span>{words.player(session.setup, side)}</span>
+        <span>{words.player(session.setup.rival, side)}</span>
         " "
         <strong>{pounds(session.game.heap.haul(side))}</strong>
       </p>
@@ -25,12 +25,15 @@ pub view Trace() {
     if session.game.is_over() {
       <h2>{words.outcome(session.setup, session.game)}</h2>
     } else if session.aim is some(move) {
+      <p class="eyebrow {session.game.turn.name}">
+        {words.whose_turn(session.setup, session.game.turn)}
+      </p>
       <h2>{words.order(session.game.heap, move)}</h2>
       if move is :lift(id) and session.game.heap.holds(id) { <Load id={id}/> }
       <Forecast move={move}/>
     } else {
       <h2>{words.whose_turn(session.setup, session.game.turn)}</h2>
-      <Guidance/>
+      if session.takes_input { <Guidance/> } else { <p class="muted">"Peering into the heap…"</p> }
     }
   </section>
 }

@@ -2,8 +2,9 @@
 import ./picture/motion { Show }
 import ./rules/bout { Bout, Setup }
 import ./rules/game { Move }
+import ./rules/rival { Thought }
 
-pub var bout = Bout(Setup { heap_number: 1, rival: none, starter: :left })
+pub var bout = Bout(Setup { heap_number: 1, rival: :nipper, starter: :left })
 
 // A move is made at once, and acted out afterward. Until then the page shows the game as it was.
 pub var show: Show? = none
@@ -11,6 +12,9 @@ pub var progress = 0.0
 
 // The move that's under the pointer or has the focus.
 var hovered: Move? = none
+
+// The move that the rival is about to make.
+var announced: Move? = none
 
 pub live setup = @bout.setup
 
@@ -22,10 +26,12 @@ pub live move_in_hand = if @show is some(show) and not show.is_refusal() {
 
 pub live game = if @show is some(show) { show.game } else { @bout.game }
 pub live turns = @bout.turns.filter(turn => @move_in_hand is none or turn.before != @game)
-pub live takes_input = @move_in_hand is none and not @game.is_over()
+live is_awaiting_move = @move_in_hand is none and not @game.is_over()
+live rival_to_move = if @is_awaiting_move { @setup.rival_on(@game.turn) } else { none }
+pub live takes_input = @is_awaiting_move and @rival_to_move is none
 
 // The move that's being traced.
-pub live aim = if @takes_input { @hovered } else { @move_in_hand }
+pub live aim = if @takes_input { @hovered } else { @move_in_hand else @announced }
 
 pub fn hover(move: Move) { @hovered = move }
 
@@ -33,15 +39,51 @@ pub fn unhover(move: Move) {
   if @hovered == move { @hovered = none }
 }
 
+pub fn start(next: Setup) {
+  drop_everything()
+  @bout = Bout(next)
+}
+
+fn drop_everything() {
+  act_out.stop()
+  @show = none
+  @hovered = none
+  @announced = none
+}
+
+// This is a person's move, which may be refused.
 pub fn attempt(move: Move) {
   if not @takes_input { return }
-  before = copy @bout.game
-  if @bout.play(move) {
-    @hovered = none
-    act_out(Show(before, move))
-  } else if move is :lift(id) and before.heap.obstacle(id) == :too_heavy {
-    act_out(Show(before, move))
+  if @game.allows(move) {
+    make(move)
+  } else if move is :lift(id) and @game.heap.obstacle(id) == :too_heavy {
+    act_out(Show(@game, move))
   }
+}
+
+fn make(move: Move) {
+  before = copy @bout.game
+  if not @bout.play(move) { return }
+  drop_everything()
+  act_out(Show(before, move))
+}
+
+// The rival traces its move for a moment first, so that the player can follow it.
+task take_rivals_turn {
+  run while @rival_to_move is not none
+  restart on @bout
+
+  rival = @rival_to_move else return
+  var thought = Thought(@bout.game, rival)
+  while not thought.is_done() {
+    await sleep(15ms)
+    thought.try_next()
+  }
+
+  move = thought.best else return
+  @announced = move
+  await sleep(900ms)
+  make(move)
 }
 
 action act_out(next: Show) {

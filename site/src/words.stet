@@ -3,11 +3,15 @@ import ./rules/advice { best_lift, offers_a_prize, uncovered_by }
 import ./rules/bout { Setup, Turn }
 import ./rules/game { Game, Move }
 import ./rules/heap { Heap, Side }
+import ./rules/rival { Rival }
 import ./rules/scrap { crane_limit, pounds }
 
-pub fn player(setup: Setup, side: Side) -> Text {
-  rival = setup.rival else return if side == :left { "Blue" } else { "Red" }
-  if side == :left { "You" } else { rival.label }
+pub fn player(rival: Rival?, side: Side) -> Text {
+  if rival is some(opponent) {
+    return if side == :left { "You" } else { opponent.label }
+  }
+
+  if side == :left { "Blue" } else { "Red" }
 }
 
 fn piece(heap: Heap, id: Int) -> Text { "the {heap.pieces[id].kind.label}" }
@@ -33,14 +37,14 @@ pub fn report(setup: Setup, turn: Turn) -> Text {
     :snip(hook) => "snipped {piece(heap, hook.to)} from {piece(heap, hook.from)}"
   }
 
-  "{player(setup, turn.before.turn)} {deed}."
+  "{player(setup.rival, turn.before.turn)} {deed}."
 }
 
 pub fn whose_turn(setup: Setup, side: Side) -> Text {
   if setup.rival is not none and side == :left {
     "Your turn"
   } else {
-    "{player(setup, side)}’s turn"
+    "{player(setup.rival, side)}’s turn"
   }
 }
 
@@ -48,7 +52,7 @@ pub fn outcome(setup: Setup, game: Game) -> Text {
   winner = game.leader() else return "It’s a draw"
   margin = game.heap.haul(winner) - game.heap.haul(winner.other())
   verb = if setup.rival is not none and winner == :left { "win" } else { "wins" }
-  "{player(setup, winner)} {verb} by {pounds(margin)}"
+  "{player(setup.rival, winner)} {verb} by {pounds(margin)}"
 }
 
 // Why the crane won't lift a piece, if it won't.
@@ -90,7 +94,7 @@ pub fn forecast(setup: Setup, game: Game, move: Move) -> List<Remark> {
 
 fn reply(setup: Setup, next: Game, is_a_wait: Bool = false) -> Remark {
   if next.is_over() { return Remark { text: "Ends the game." } }
-  other = player(setup, next.turn)
+  other = player(setup.rival, next.turn)
   if offers_a_prize(next) and best_lift(next) is some(:lift(id)) {
     prize = pounds(next.gain(:lift(id)))
     return Remark {

@@ -6,7 +6,8 @@ import ./scrap { Kind, prize_value }
 import ./stacking { Skyline, rests }
 import ./tangle { Hook }
 
-pub type HeapNumber = Int where 1 <= it <= 9999, "Choose a number from 1 to 9999."
+pub const last_heap = 9999
+pub type HeapNumber = Int where 1 <= it <= last_heap, "Choose a number from 1 to 9999."
 
 pub const most_levels = 5
 const hook_count = 17

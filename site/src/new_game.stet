@@ -1,0 +1,72 @@
+// The dialog in which a game is set up.
+import widgets/dialog { Dialog }
+import ./rules/bout { Setup }
+import ./rules/dealing { HeapNumber, last_heap }
+import ./rules/heap { Side }
+import ./rules/rival { Rival }
+import ./session
+import ./words
+
+table introduction(rival: Rival) -> Str {
+  :nipper => "Checks what each move would leave you, and no more."
+  :mags   => "Knows when to wait, and sets the odd trap."
+  :keeper => "Has kept this lock for forty years, and sees a long way down."
+}
+
+pub view NewGame(on.close) {
+  var rival = session.setup.rival
+  var starter = Side.left
+  var heap_number: HeapNumber? = 1 + Random.below(last_heap)
+
+  fn start() {
+    number = @heap_number else return
+    session.start(Setup { heap_number: number, rival: @rival, starter: @starter })
+    on.close()
+  }
+
+  <Dialog aria-label="New game" on.close={on.close()}>
+    <form on.submit={start()}>
+      <h2>"New game"</h2>
+      <fieldset>
+        <legend>"Play against"</legend>
+        for choice in Rival.all {
+          <Opponent name={choice.label} is_chosen={@rival == choice} on.choose={@rival = choice}>
+            {introduction(choice)}
+          </Opponent>
+        }
+        <Opponent name="A friend" is_chosen={@rival is none} on.choose={@rival = none}>
+          "Take turns on this screen, as Blue and Red."
+        </Opponent>
+      </fieldset>
+      <div class="pair">
+        <label>"Heap number" <input inputmode="numeric" value={edit @heap_number}/></label>
+        <label>
+          "First move"
+          <select value={edit @starter}>
+            for side in Side.all {
+              <option value={side.name}>{words.player(@rival, side)}</option>
+            }
+          </select>
+        </label>
+      </div>
+      <p class="muted">"Heaps run from 1 to {last_heap}, and each is the same for everyone."</p>
+      <footer>
+        <button type="button" on.click={on.close()}>"Cancel"</button>
+        <button class="primary" disabled={@heap_number is none}>"Start"</button>
+      </footer>
+    </form>
+  </Dialog>
+}
+
+view Opponent(name: Str, is_chosen: Bool, children: view(), on.choose) {
+  <label>
+    <input
+      type="radio"
+      name="opponent"
+      aria-label={name}
+      checked={is_chosen}
+      on.change={on.choose()}
+    />
+    <span><b>{name}</b> <small class="muted">children()</small></span>
+  </label>
+}
