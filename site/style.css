@@ -39,6 +39,7 @@ main {
   display: grid;
   grid-template:
     "stage scores" auto
+    "stage aids" auto
     "stage trace" auto
     "stage log" minmax(0, 1fr)
     / minmax(0, 1fr) 20rem;
@@ -88,6 +89,11 @@ main {
 .score span { font-weight: 600 }
 .score strong { font: 700 1.875rem/1.15 var(--font-heading); color: var(--paper) }
 
+.aids { grid-area: aids; display: flex; gap: 0.5rem }
+.aids button { flex: auto; padding-inline: 0.5rem; background: var(--panel) }
+.aids button:enabled:hover { background: #2b3b45 }
+.aids button[aria-pressed="true"] { color: var(--good); box-shadow: inset 0 0 0 2px var(--good) }
+
 /* The trace */
 
 .trace {
@@ -104,6 +110,8 @@ main {
 .trace h2 { margin: 0; font-size: 1.125rem; color: var(--paper) }
 .trace p { margin: 0 }
 .trace .eyebrow { margin-bottom: -0.5rem; font-size: 0.8125rem; font-weight: 600; color: var(--side) }
+.trace hr { margin: auto 0 0.125rem }
+.trace button { margin-top: auto }
 .trace b { color: var(--paper) }
 
 .totals { display: flex; flex-wrap: wrap; align-items: baseline; justify-content: space-between; --fill: var(--good) }

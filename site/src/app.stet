@@ -1,5 +1,5 @@
 import ./new_game { NewGame }
-import ./panel { Log, Scores, Trace }
+import ./panel { Aids, Log, Scores, Trace }
 import ./session
 import ./stage { Stage }
 
@@ -15,6 +15,7 @@ view Page() {
     <main>
       <Scores/>
       <Stage/>
+      <Aids/>
       <Trace/>
       <Log/>
     </main>

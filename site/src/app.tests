@@ -5,7 +5,7 @@
 //   bedspring 35 kg £3   →  (tandem)
 //   pram 20 kg £6        →  (bathtub)
 //   and in a loop, (tandem 30 kg £35)  →  (bathtub 65 kg £7)  →  (delivery bike 25 kg £25)  →  (tandem)
-import test_tabs { BrowserTab, becomes_true, css, open_tab, wait }
+import test_tabs { BrowserTab, TestColor, becomes_true, css, open_tab, wait }
 
 with test_tabs
 
@@ -126,6 +126,7 @@ test "the player can't move for the rival" {
 }
 
 test "a new game drops a move that was under way, whoever was making it" {
+  set_time_limit(120s)
   tab = open_game(against: "Old Tom")
   tab.click("Lift the anchor")
   wait(each(1s, 3200ms, 4s, 4600ms))
@@ -157,4 +158,54 @@ test "a game can't be started on a heap that doesn't exist, and Cancel keeps the
 
   tab.click("Cancel")
   expect scores(tab) == ["Blue £12", "Red £0"]
+}
+
+// The color of the picture just inside the top of a ring, clear of its arrow.
+fn ring_color(tab: BrowserTab, snip: Str) -> TestColor {
+  (ring, canvas) = (tab.bounding_box(snip), tab.bounding_box(css("#scene")))
+  (x, y) = (ring.x - canvas.x + ring.width * 0.5, ring.y - canvas.y + ring.height * 0.22)
+  tab.color_at(css("#scene"), x, y)
+}
+
+fn is_green(color: TestColor) -> Bool { color.g > color.r + 50 }
+
+// Cutting the loop under the tandem frees £38. No other snip leaves a prize within the limit.
+test "the safe waits are counted, and marked when asked for" {
+  tab = open_game()
+  tab.hover(css("h1"))
+  expect remarks(tab) == ["Safe waits: 16 of 17 hooks."]
+  expect not is_green(ring_color(tab, "Snip the brass bell from the safe"))
+  tab.click("Safe waits")
+  wait(300ms)
+  expect is_green(ring_color(tab, "Snip the brass bell from the safe"))
+  expect not is_green(ring_color(tab, "Snip the bathtub from the tandem"))
+}
+
+test "a hint picks out a move, and waits for it to be confirmed" {
+  tab = open_game()
+  play(tab, "Snip the bathtub from the tandem")
+  tab.click("Hint")
+  expect becomes_true(2s, () => tab.is_visible("Lift it") or tab.is_visible("Snip it"))
+  expect tab.texts(css(".trace h2")) == ["Lift the bedspring"] and log(tab).size == 1
+  play(tab, "Lift it")
+  expect scores(tab) == ["Blue £0", "Red £38"] and not tab.is_visible("Lift it")
+}
+
+test "a hint that's overtaken by a move is dropped" {
+  tab = open_game()
+  tab.click("Hint")
+  play(tab, "Lift the anchor")
+  expect tab.texts(css(".trace h2")) == ["Red’s turn"]
+}
+
+test "Undo takes back the player's move at any point in the rival's reply" {
+  set_time_limit(120s)
+  tab = open_game(against: "Mags")
+  expect tab.is_disabled("Undo")
+  tab.click("Lift the anchor")
+  wait(each(1s, 3200ms, 4s, 4600ms, 10s))
+  tab.click("Undo")
+  wait(10s)
+  expect log(tab).is_empty() and scores(tab) == ["You £0", "Mags £0"]
+  expect tab.texts(css(".trace h2")) == ["Your turn"] and tab.count("Lift the anchor") == 1
 }

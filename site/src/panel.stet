@@ -1,9 +1,9 @@
 // What's written beside the picture: the score, the trace of a move, and the moves so far.
-import ./rules/game { Move }
+import icons { Icon }
 import ./rules/heap { Side }
 import ./rules/scrap { crane_limit, pounds }
 import ./session
-import ./words
+import ./words { Remark }
 
 pub view Scores() {
   <section class="scores" aria-label="Hauls">
@@ -30,7 +30,12 @@ pub view Trace() {
       </p>
       <h2>{words.order(session.game.heap, move)}</h2>
       if move is :lift(id) and session.game.heap.holds(id) { <Load id={id}/> }
-      <Forecast move={move}/>
+      <Remarks remarks={words.forecast(session.setup, session.game, move)}/>
+      if session.picked == move and session.game.allows(move) {
+        <button class="primary" on.click={session.attempt(move)}>
+          if move is :lift(_) { "Lift it" } else { "Snip it" }
+        </button>
+      }
     } else {
       <h2>{words.whose_turn(session.setup, session.game.turn)}</h2>
       if session.takes_input { <Guidance/> } else { <p class="muted">"Peering into the heap…"</p> }
@@ -45,6 +50,8 @@ view Guidance() {
   </p>
   <p>"Or " <b>"snip"</b> " a hook at its ring. The arrow points to what hangs."</p>
   <p class="muted">"Point at anything to trace it first."</p>
+  <hr/>
+  <Remarks remarks={words.survey(session.game)}/>
 }
 
 view Load(id: Int) {
@@ -66,10 +73,28 @@ view Load(id: Int) {
   </ul>
 }
 
-view Forecast(move: Move) {
-  for at, remark in words.forecast(session.setup, session.game, move) key at {
+view Remarks(remarks: List<Remark>) {
+  for at, remark in remarks key at {
     <p class="remark" data-tone={remark.tone?.name}>{remark.text}</p>
   }
+}
+
+pub view Aids() {
+  <div class="aids">
+    <button aria-pressed={session.marks_safe_waits} on.click={session.toggle_safe_waits()}>
+      <Icon name={icons.scissors}/>"Safe waits"
+    </button>
+    <button
+      disabled={not session.takes_input}
+      aria-busy={session.hint.running}
+      on.click={session.hint()}
+    >
+      <Icon name={icons.lightbulb}/>"Hint"
+    </button>
+    <button disabled={not session.bout.can_undo()} on.click={session.undo()}>
+      <Icon name={icons.undo_2}/>"Undo"
+    </button>
+  </div>
 }
 
 pub view Log() {

@@ -1,8 +1,9 @@
 // The bout that's being played, the move that's being acted out, and the one that's being traced.
 import ./picture/motion { Show }
+import ./rules/advice { safe_waits }
 import ./rules/bout { Bout, Setup }
 import ./rules/game { Move }
-import ./rules/rival { Thought }
+import ./rules/rival { Rival, Thought }
 
 pub var bout = Bout(Setup { heap_number: 1, rival: :nipper, starter: :left })
 
@@ -12,6 +13,11 @@ pub var progress = 0.0
 
 // The move that's under the pointer or has the focus.
 var hovered: Move? = none
+
+// The move that a hint has picked out, which waits to be confirmed.
+pub var picked: Move? = none
+
+pub var marks_safe_waits = false
 
 // The move that the rival is about to make.
 var announced: Move? = none
@@ -31,7 +37,11 @@ live rival_to_move = if @is_awaiting_move { @setup.rival_on(@game.turn) } else {
 pub live takes_input = @is_awaiting_move and @rival_to_move is none
 
 // The move that's being traced.
-pub live aim = if @takes_input { @hovered } else { @move_in_hand else @announced }
+pub live aim = if @takes_input { @hovered else @picked } else { @move_in_hand else @announced }
+
+pub live marked_waits = if @marks_safe_waits and @takes_input { safe_waits(@game) } else { [] }
+
+pub fn toggle_safe_waits() { @marks_safe_waits = not @marks_safe_waits }
 
 pub fn hover(move: Move) { @hovered = move }
 
@@ -44,10 +54,18 @@ pub fn start(next: Setup) {
   @bout = Bout(next)
 }
 
+pub fn undo() {
+  if not @bout.can_undo() { return }
+  drop_everything()
+  @bout.undo()
+}
+
 fn drop_everything() {
+  hint.stop()
   act_out.stop()
   @show = none
   @hovered = none
+  @picked = none
   @announced = none
 }
 
@@ -74,16 +92,29 @@ task take_rivals_turn {
   restart on @bout
 
   rival = @rival_to_move else return
+  move = await think(rival) else return
+  @announced = move
+  await sleep(900ms)
+  make(move)
+}
+
+// A hint is what the strongest rival would play.
+pub action hint() {
+  skip if running
+
+  if not @takes_input { return }
+  @picked = await think(:keeper)
+  @hovered = none
+}
+
+fn think(rival: Rival) -> Move? {
   var thought = Thought(@bout.game, rival)
   while not thought.is_done() {
     await sleep(15ms)
     thought.try_next()
   }
 
-  move = thought.best else return
-  @announced = move
-  await sleep(900ms)
-  make(move)
+  thought.best
 }
 
 action act_out(next: Show) {

@@ -6,7 +6,7 @@ import ./picture/painter { paint }
 import ./picture/scene { still }
 import ./picture/pen { draw, fresh_pen }
 import ./picture/targets { Target, targets }
-import ./picture/tracing { traced }
+import ./picture/tracing { traced, with_safe_marks }
 import ./session
 import ./words
 
@@ -22,7 +22,8 @@ live crane_goal = match session.show?.move else session.aim {
 }
 
 live at_rest = still(session.game)
-live lit = if session.aim is some(move) { traced(@at_rest, session.game, move) } else { @at_rest }
+live marked = with_safe_marks(@at_rest, session.marked_waits)
+live lit = if session.aim is some(move) { traced(@marked, session.game, move) } else { @marked }
 
 live scene = match session.show {
   some(show) => show.frame(session.progress, @crane_x)

@@ -1,5 +1,5 @@
 // The page's sentences about a game.
-import ./rules/advice { best_lift, offers_a_prize, uncovered_by }
+import ./rules/advice { best_lift, offers_a_prize, safe_waits, uncovered_by }
 import ./rules/bout { Setup, Turn }
 import ./rules/game { Game, Move }
 import ./rules/heap { Heap, Side }
@@ -75,6 +75,27 @@ pub fn refusal(heap: Heap, id: Int) -> Text? {
 
 pub type Tone = good | risky | refused
 pub data Remark { text: Text, tone: Tone? = none }
+
+// How things stand for the player to move.
+pub fn survey(game: Game) -> List<Remark> {
+  var remarks = List<Remark>()
+  if offers_a_prize(game) and best_lift(game) is some(:lift(id)) {
+    prize = pounds(game.gain(:lift(id)))
+    remarks.push(Remark {
+      text: "Lifting {piece(game.heap, id)} would bring in {prize}.",
+      tone: :good,
+    })
+  }
+
+  (safe, hooks) = (safe_waits(game).size, game.heap.hooks.size)
+  remarks.push(match safe {
+    0 if hooks == 0 => Remark { text: "No hooks are left, so you have to lift.", tone: :risky }
+    0 => Remark { text: "There’s no safe wait: every snip leaves a prize.", tone: :risky }
+    else => Remark { text: "Safe waits: {safe} of {hooks.with_noun("hook", "hooks")}." }
+  })
+
+  remarks
+}
 
 // What would come of a move.
 pub fn forecast(setup: Setup, game: Game, move: Move) -> List<Remark> {

@@ -1,4 +1,5 @@
 import ./rules/samples { game_of, heap_of, snip }
+import ./rules/scrap { Kind }
 
 const against_mags = Setup { heap_number: 1, rival: :mags, starter: :left }
 const two_people = Setup { heap_number: 1, rival: none, starter: :left }
@@ -41,4 +42,14 @@ test "the outcome gives the winner and the margin" {
   expect outcome(against_mags, game.after(:lift(1)).after(:lift(0))) == "Mags wins by £44"
   expect outcome(two_people, game.after(:lift(0)).after(:lift(1))) == "Blue wins by £44"
   expect outcome(two_people, game_of([])) == "It’s a draw"
+}
+
+test "a survey tells of any prize on offer, and counts the safe waits" {
+  pieces = [(Kind.cup, 0), (Kind.pram, 2), (Kind.racer, 4), (Kind.anchor, 4)]
+  expect survey(game_of(pieces, hooks: [(1, 0), (2, 3)])).map(remark => remark.text)
+    == ["Lifting the pram would bring in £46.", "Safe waits: 1 of 2 hooks."]
+  expect survey(game_of(pieces[..3], hooks: [(1, 0)]))[1].text
+    == "There’s no safe wait: every snip leaves a prize."
+  expect survey(game_of(pieces)).map(remark => remark.text)
+    == ["No hooks are left, so you have to lift."]
 }

@@ -10,7 +10,7 @@ import ./layout { tag_at }
 import ./machinery { paint_crane, paint_skip }
 import ./pen { Pen, fill, line, placed, text_width, write }
 import ./scene { Scene, Sprite }
-import ./shapes { Color, Shape, circle, ink, mix, oval, paper, plate }
+import ./shapes { Color, Shape, circle, good, ink, mix, oval, paper, plate }
 
 const gloom: Color = 0x1f2e35
 const chain_color: Color = 0xd9cdb4
@@ -46,9 +46,13 @@ fn paint_tangle(pen: Pen, scene: Scene) {
   }
 
   for chain in scene.chains {
-    if chain.has_ring {
-      paint_ring(pen, scene.curve_of(chain), chain.color else plain)
+    if not chain.has_ring { continue }
+    curve = scene.curve_of(chain)
+    if chain.is_marked_safe {
+      wire(pen, good, 3.0, circle(curve.ring.x, curve.ring.y, ring_radius + 5.0))
     }
+
+    paint_ring(pen, curve, chain.color else if chain.is_marked_safe { good } else { plain })
   }
 }
 

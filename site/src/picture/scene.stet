@@ -17,6 +17,7 @@ pub data Chain {
   color: Color? = none,
   opacity: F64 = 1.0,
   has_ring: Bool = true,
+  is_marked_safe: Bool = false,
 }
 
 // `magnet` is the middle of the magnet's face, and `reading` is the weight on the crane's dial.

@@ -34,6 +34,11 @@ pub fn traced(take scene: Scene, game: Game, move: Move) -> Scene {
   scene
 }
 
+pub fn with_safe_marks(take scene: Scene, safe_waits: [Move]) -> Scene {
+  for edit chain in scene.chains { chain.is_marked_safe = safe_waits.has(:snip(chain.hook)) }
+  scene
+}
+
 fn light_up(edit scene: Scene, load: [Int], color: Color) {
   for id in load { scene.sprites[id].glow = color }
   for edit chain in scene.chains {

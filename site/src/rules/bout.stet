@@ -33,3 +33,17 @@ pub fn Bout.play(edit self, move: Move) -> Bool {
   @turns.push(turn)
   true
 }
+
+// The latest turn that a person took, if there is one.
+fn Bout.last_turn_by_hand(self) -> Size? {
+  @turns.find_last_where(turn => @setup.rival_on(turn.before.turn) is none)
+}
+
+pub fn Bout.can_undo(self) -> Bool { @last_turn_by_hand() is not none }
+
+// Takes back a person's latest move, along with any reply that the rival has made to it.
+pub fn Bout.undo(edit self) {
+  at = @last_turn_by_hand() else return
+  @game = @turns[at].before
+  @turns.truncate(at)
+}

@@ -12,3 +12,29 @@ test "either side can start, and only the right bank has a rival" {
   expect Bout(Setup { ..against_mags, starter: :right }).game.turn == :right
   expect against_mags.rival_on(:right) == :mags and against_mags.rival_on(:left) is none
 }
+
+fn after_moves(setup: Setup, count: Int) -> Bout {
+  var bout = Bout(setup)
+  for _ in 0..count { expect bout.play(bout.game.moves()[0]) }
+  bout
+}
+
+test "undo goes back to the player's last turn, whether or not the rival has replied" {
+  var bout = after_moves(against_mags, each(3, 4))
+  bout.undo()
+  expect bout == after_moves(against_mags, 2)
+}
+
+test "between two people, undo takes back one move" {
+  setup = Setup { ..against_mags, rival: none }
+  var bout = after_moves(setup, 4)
+  bout.undo()
+  expect bout == after_moves(setup, 3)
+}
+
+test "a rival's opening move can't be undone" {
+  var bout = after_moves(Setup { ..against_mags, starter: :right }, 1)
+  expect not bout.can_undo()
+  bout.undo()
+  expect bout.turns.size == 1
+}
