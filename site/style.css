@@ -133,6 +133,30 @@ main {
 .log li { margin: 0 0 0.375rem; padding-left: 0.625rem; border-left: 3px solid var(--side); color: var(--muted-foreground) }
 .log li:first-child { color: var(--paper) }
 
+/* The result */
+
+.ending {
+  grid-area: stage;
+  z-index: 1;
+  place-self: center;
+  display: grid;
+  gap: 1rem;
+  width: min(30rem, 100%);
+  padding: 1.25rem 1.5rem;
+  border: 2px solid #e2a93b;
+  border-radius: 1rem;
+  background: #121a20f2;
+  box-shadow: 0 1rem 3rem #0009;
+}
+
+.ending h2 { margin: 0; font: 700 1.875rem var(--font-heading); text-align: center; color: var(--paper) }
+.ending footer { display: flex; flex-wrap: wrap; justify-content: center; gap: 0.5rem }
+.ending .pair { gap: 2rem }
+.ending ~ .trace { min-height: 0 }
+.haul h3, .haul li { display: flex; justify-content: space-between; margin: 0 }
+.haul h3 { padding-bottom: 0.25rem; border-bottom: 2px solid; font-size: 1rem; color: var(--side) }
+.haul ul { margin: 0.375rem 0 0; padding: 0; font-variant-numeric: tabular-nums }
+
 /* Dialogs */
 
 dialog label small { display: block }

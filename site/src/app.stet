@@ -1,3 +1,4 @@
+import ./ending { Ending }
 import ./new_game { NewGame }
 import ./panel { Aids, Log, Scores, Trace }
 import ./session
@@ -15,6 +16,7 @@ view Page() {
     <main>
       <Scores/>
       <Stage/>
+      if session.game.is_over() { <Ending/> }
       <Aids/>
       <Trace/>
       <Log/>

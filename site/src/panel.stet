@@ -23,7 +23,8 @@ pub view Scores() {
 pub view Trace() {
   <section class="trace" aria-label="Trace">
     if session.game.is_over() {
-      <h2>{words.outcome(session.setup, session.game)}</h2>
+      <h2>"Fished out"</h2>
+      <p>"There’s no iron left in the canal."</p>
     } else if session.aim is some(move) {
       <p class="eyebrow {session.game.turn.name}">
         {words.whose_turn(session.setup, session.game.turn)}

@@ -1,5 +1,5 @@
 // One game from its deal to now: who is playing, and the moves that they've made.
-import ./dealing { HeapNumber, deal }
+import ./dealing { HeapNumber, deal, last_heap }
 import ./game { Game, Move }
 import ./heap { Side }
 import ./rival { Rival }
@@ -9,6 +9,10 @@ pub data Setup { heap_number: HeapNumber, rival: Rival?, starter: Side }
 
 pub fn Setup.rival_on(self, side: Side) -> Rival? {
   if side == :right { @rival } else { none }
+}
+
+pub fn Setup.on_next_heap(self) -> Setup {
+  Setup { ..self, heap_number: @heap_number % last_heap + 1 }
 }
 
 pub data Turn { before: Game, move: Move }

@@ -38,3 +38,8 @@ test "a rival's opening move can't be undone" {
   bout.undo()
   expect bout.turns.size == 1
 }
+
+test "the last heap is followed by the first" {
+  expect against_mags.on_next_heap().heap_number == 2
+  expect Setup { ..against_mags, heap_number: 9999 }.on_next_heap().heap_number == 1
+}

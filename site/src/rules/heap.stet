@@ -104,6 +104,12 @@ pub fn Heap.obstacle(self, id: Int) -> Obstacle? {
 
 pub fn Heap.can_lift(self, id: Int) -> Bool { @obstacle(id) is none }
 
+// What's in one player's skip, with the most valuable first.
+pub fn Heap.skip(self, side: Side) -> List<Kind> {
+  taken = @pieces.filter(piece => piece.taken_by == side)
+  taken.map(piece => piece.kind).sorted_by(kind => -kind.value)
+}
+
 // What everything in one player's skip is worth.
 pub fn Heap.haul(self, side: Side) -> Int { @pieces.sum(piece => worth_to(side, piece)) }
 

@@ -10,6 +10,8 @@ pub table Rival | label: Str | sight: Sight {
   keeper        | "Old Tom"  | Sight { moves: 4, lifts: 4 }
 }
 
+pub fn Rival.next_stronger(self) -> Rival? { Rival.all.get(Int(self) + 1) }
+
 // No difference between two hauls comes near this.
 const beyond_any_lead = 1_000_000
 
