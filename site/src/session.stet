@@ -4,8 +4,9 @@ import ./rules/advice { safe_waits }
 import ./rules/bout { Bout, Setup }
 import ./rules/game { Move }
 import ./rules/rival { Rival, Thought }
+import ./saving
 
-pub var bout = Bout(Setup { heap_number: 1, rival: :nipper, starter: :left })
+pub var bout = saving.load()
 
 // A move is made at once, and acted out afterward. Until then the page shows the game as it was.
 pub var show: Show? = none
@@ -52,12 +53,14 @@ pub fn unhover(move: Move) {
 pub fn start(next: Setup) {
   drop_everything()
   @bout = Bout(next)
+  saving.save(@bout)
 }
 
 pub fn undo() {
   if not @bout.can_undo() { return }
   drop_everything()
   @bout.undo()
+  saving.save(@bout)
 }
 
 fn drop_everything() {
@@ -82,6 +85,7 @@ pub fn attempt(move: Move) {
 fn make(move: Move) {
   before = copy @bout.game
   if not @bout.play(move) { return }
+  saving.save(@bout)
   drop_everything()
   act_out(Show(before, move))
 }
