@@ -16,7 +16,7 @@ html, body { background: #121a20 }
 
 .page {
   /* The picture is as large as it can be without making the window scroll. */
-  --stage-width: max(40rem, (100dvh - var(--header-height) - 1rem) * 1200 / 860);
+  --stage-width: max(30rem, (100dvh - var(--header-height) - 1rem) * 1200 / 860);
 
   max-width: calc(var(--stage-width) + 23rem);
   margin-inline: auto;
@@ -57,8 +57,9 @@ main {
 
 .target, .target:hover, .target:active {
   position: absolute;
-  min-width: 0;
-  min-height: 0;
+  translate: -50% -50%;
+  min-width: 1.375rem;
+  min-height: 1.375rem;
   padding: 0;
   border: 0;
   background: none;
@@ -161,3 +162,25 @@ main {
 
 dialog label small { display: block }
 .pair { display: grid; grid-template-columns: 1fr 1fr; gap: 1rem; align-items: start }
+
+/* An upright tablet or phone has one column. */
+
+@media (max-width: 60rem) and (orientation: portrait), (max-width: 44rem) {
+  main { grid-template: "scores" "stage" "trace" "aids" "log" / minmax(0, 1fr); gap: 0.5rem }
+  .score { display: flex; align-items: baseline; justify-content: space-between; padding-block: 0.125rem }
+  .score strong { font-size: 1.375rem; line-height: 1.5 }
+  .trace { min-height: 14.5rem; gap: 0.375rem; padding: 0.625rem 0.875rem }
+  .log { contain: none }
+}
+
+/* A phone leaves out the banks, to give all of its width to the heap. */
+
+@media (max-width: 36rem) {
+  .page { padding-inline: 0.5rem }
+  h1 { margin-right: auto; font-size: 1rem; line-height: 1.1 }
+  .heap-number { display: none }
+  .stage { margin-inline: -0.5rem; border-radius: 0 }
+  .picture { margin-inline: -15% }
+  .ending { padding: 1rem }
+  .ending h2 { font-size: 1.5rem }
+}

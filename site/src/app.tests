@@ -5,7 +5,7 @@
 //   bedspring 35 kg £3   →  (tandem)
 //   pram 20 kg £6        →  (bathtub)
 //   and in a loop, (tandem 30 kg £35)  →  (bathtub 65 kg £7)  →  (delivery bike 25 kg £25)  →  (tandem)
-import test_tabs { BrowserTab, TestColor, becomes_true, css, open_tab, wait }
+import test_tabs { BrowserTab, TestColor, becomes_true, css, open_blank_tab, open_tab, wait }
 
 with test_tabs
 
@@ -296,4 +296,40 @@ test "two tabs play on separately, and a reload brings back the one that moved l
   expect scores(first) == ["Blue £12", "Red £0"] and scores(second) == ["Blue £17", "Red £0"]
   first.reload()
   expect scores(first) == ["Blue £17", "Red £0"]
+}
+
+fn open_on_phone() -> BrowserTab {
+  tab = open_blank_tab()
+  tab.add_touch_screen()
+  tab.resize(390, 800, pixel_ratio: 2.0)
+  tab.set_frame_rate(4)
+  tab.visit("/")
+  tab
+}
+
+test "on a phone, one tap only traces, and a second on the same thing makes the move" {
+  tab = open_on_phone()
+  tab.tap("Snip the bathtub from the tandem")
+  tab.tap("Lift the anchor")
+  wait(1s)
+  expect tab.texts(css(".trace h2")) == ["Lift the anchor"] and tab.is_disabled("Undo")
+  tab.tap("Lift the anchor")
+  wait(3200ms)
+  expect log(tab) == ["You lifted the anchor for £12."]
+}
+
+test "a tapped move can be confirmed by its button, unless the crane would refuse it" {
+  tab = open_on_phone()
+  tab.tap("Lift the bedspring")
+  expect not tab.is_visible("Lift it")
+  tab.tap("Lift the anchor")
+  tab.tap("Lift it")
+  wait(3200ms)
+  expect scores(tab)[0] == "You £12"
+}
+
+test "the whole heap fits a phone" {
+  tab = open_on_phone()
+  expect not tab.overflows_horizontally(css("html"))
+  expect tab.bounding_boxes(css(".target")).all(box => box.x >= 0.0 and box.x + box.width <= 390.0)
 }

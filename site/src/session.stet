@@ -15,7 +15,7 @@ pub var progress = 0.0
 // The move that's under the pointer or has the focus.
 var hovered: Move? = none
 
-// The move that a hint has picked out, which waits to be confirmed.
+// The move that a tap or a hint has picked out, which waits to be confirmed.
 pub var picked: Move? = none
 
 pub var marks_safe_waits = false
@@ -81,6 +81,15 @@ pub fn attempt(move: Move) {
     act_out(Show(@game, move))
   }
 }
+
+// A finger can't hover, so its first tap traces a move and its second makes it.
+pub fn tap(move: Move) {
+  if not @takes_input { return }
+  @hovered = none
+  if @picked == move { attempt(move) } else { @picked = move }
+}
+
+pub fn put_down() { @picked = none }
 
 fn make(move: Move) {
   before = copy @bout.game

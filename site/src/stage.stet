@@ -10,8 +10,15 @@ import ./picture/tracing { traced, with_safe_marks }
 import ./session
 import ./words
 
-// How wide the picture is, in the screen's own pixels.
+// How wide the picture is, in the page's pixels and in the screen's own.
+var shown_width = 0
 var pixels = 0.0
+
+// Tags and rings are drawn larger in a small picture, so that they can still be read.
+live label_scale = if @shown_width < 700 { 1.35 } else { 1.0 }
+
+// Some browsers don't say whether a click came from a finger, so this goes by the press before it.
+var is_touching = false
 
 // How far along the gantry the crane is, and where it's heading.
 var crane_x = width / 2.0
@@ -42,8 +49,12 @@ task drive_crane {
 }
 
 fn watch_size(picture: HTMLElement) {
-  ResizeObserver(_ => @pixels = min(F64(picture.client_width) * window.device_pixel_ratio, 2400.0))
-    .observe(picture)
+  observer = ResizeObserver(_ => {
+    @shown_width = picture.client_width
+    @pixels = min(F64(@shown_width) * window.device_pixel_ratio, 2400.0)
+  })
+
+  observer.observe(picture)
 }
 
 fn canvas_named(id: Str) -> HTMLCanvasElement? {
@@ -60,17 +71,17 @@ task paint_backdrop {
 
 task paint_scene {
   run while @pixels > 0.0
-  restart on @pixels, @scene
+  restart on @pixels, @scene, @label_scale
 
   canvas = canvas_named("scene") else return
-  if fresh_pen(canvas, @pixels) is some(pen) { paint(pen, @scene) }
+  if fresh_pen(canvas, @pixels) is some(pen) { paint(pen, @scene, @label_scale) }
 }
 
 pub view Stage() {
-  <div class="stage">
+  <div class="stage" on.pointerdown={@is_touching = event.touch}>
     <div class="picture" on.mount={watch_size(element)}>
       <canvas id="backdrop" role="img" aria-label="A drained canal under a gantry crane"></canvas>
-      <canvas id="scene" aria-hidden="true"></canvas>
+      <canvas id="scene" aria-hidden="true" on.click={session.put_down()}></canvas>
       for target in targets(session.game.heap) { <TargetButton target={target}/> }
     </div>
   </div>
@@ -78,21 +89,25 @@ pub view Stage() {
 
 // A clear button over each piece and ring makes the canvas work with keys and screen readers too.
 view TargetButton(target: Target) {
-  live corner = target.middle - target.size / 2.0
-
   <button
     class="target plain"
     class.ring={target.move is :snip(_)}
     class.allowed={session.takes_input and session.game.allows(target.move)}
     aria-label={words.order(session.game.heap, target.move)}
-    style.left="{100.0 * @corner.x / width}%"
-    style.top="{100.0 * @corner.y / height}%"
+    style.left="{100.0 * target.middle.x / width}%"
+    style.top="{100.0 * target.middle.y / height}%"
     style.width="{100.0 * target.size.x / width}%"
     style.height="{100.0 * target.size.y / height}%"
-    on.pointermove={session.hover(target.move)}
+    on.pointermove={if not event.touch { session.hover(target.move) }}
     on.pointerleave={session.unhover(target.move)}
     on.focus={session.hover(target.move)}
     on.blur={session.unhover(target.move)}
-    on.click={session.attempt(target.move)}
+    on.click={
+      if @is_touching and event.click_count > 0 {
+        session.tap(target.move)
+      } else {
+        session.attempt(target.move)
+      }
+    }
   ></button>
 }

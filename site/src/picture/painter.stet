@@ -9,13 +9,13 @@ import ./geometry { point }
 import ./layout { tag_at }
 import ./machinery { paint_crane, paint_skip }
 import ./pen { Pen, fill, line, placed, text_width, write }
-import ./scene { Scene, Sprite }
+import ./scene { Chain, Scene, Sprite }
 import ./shapes { Color, Shape, circle, good, ink, mix, oval, paper, plate }
 
 const gloom: Color = 0x1f2e35
 const chain_color: Color = 0xd9cdb4
 
-pub fn paint(pen: Pen, scene: Scene) {
+pub fn paint(pen: Pen, scene: Scene, label_scale: F64) {
   // What's lit up goes in front.
   for is_lit in [false, true] {
     for id, sprite in scene.sprites {
@@ -23,14 +23,14 @@ pub fn paint(pen: Pen, scene: Scene) {
     }
   }
 
-  paint_tangle(pen, scene)
+  paint_tangle(pen, scene, label_scale)
   for side in Side.all { paint_skip(pen, side) }
   paint_crane(pen, scene.crane)
   if scene.flourish is some(flourish) { paint_flourish(pen, flourish) }
 }
 
 // Tags go over the chains so that they can be read, and rings over both so that they can be found.
-fn paint_tangle(pen: Pen, scene: Scene) {
+fn paint_tangle(pen: Pen, scene: Scene, label_scale: F64) {
   is_tracing = scene.sprites.any(sprite => sprite.glow is not none)
   plain = if is_tracing { mix(chain_color, gloom, 0.45) } else { chain_color }
   for chain in scene.chains {
@@ -41,18 +41,20 @@ fn paint_tangle(pen: Pen, scene: Scene) {
   pen.global_alpha = 1
   for sprite in scene.sprites {
     if sprite.has_tag {
-      placed(pen, tag_at(sprite.pose), () => paint_tag(pen, sprite))
+      placed(pen, tag_at(sprite.pose), scale: label_scale, () => paint_tag(pen, sprite))
     }
   }
 
   for chain in scene.chains {
     if not chain.has_ring { continue }
     curve = scene.curve_of(chain)
-    if chain.is_marked_safe {
-      wire(pen, good, 3.0, circle(curve.ring.x, curve.ring.y, ring_radius + 5.0))
-    }
-
-    paint_ring(pen, curve, chain.color else if chain.is_marked_safe { good } else { plain })
+    placed(
+      pen,
+      curve.ring,
+      angle: curve.heading(0.5),
+      scale: label_scale,
+      () => paint_ring(pen, chain, plain),
+    )
   }
 }
 
@@ -133,10 +135,10 @@ fn wire(pen: Pen, color: Color, width: F64, path: Str) {
 }
 
 // The ring's arrow points to the piece that hangs.
-fn paint_ring(pen: Pen, curve: Curve, color: Color) {
-  placed(pen, curve.ring, angle: curve.heading(0.5), () => {
-    fill(pen, ink, circle(0.0, 0.0, ring_radius + 1.5))
-    fill(pen, color, circle(0.0, 0.0, ring_radius - 1.0))
-    line(pen, ink, 3.0, "M-6 0 H6 M1 -5.5 L6.5 0 L1 5.5")
-  })
+fn paint_ring(pen: Pen, chain: Chain, plain: Color) {
+  if chain.is_marked_safe { wire(pen, good, 3.0, circle(0.0, 0.0, ring_radius + 4.0)) }
+  fill(pen, ink, circle(0.0, 0.0, ring_radius + 1.5))
+  color = chain.color else if chain.is_marked_safe { good } else { plain }
+  fill(pen, color, circle(0.0, 0.0, ring_radius - 1.0))
+  line(pen, ink, 3.0, "M-6 0 H6 M1 -5.5 L6.5 0 L1 5.5")
 }
