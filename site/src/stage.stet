@@ -81,7 +81,7 @@ pub view Stage() {
   <div class="stage" on.pointerdown={@is_touching = event.touch}>
     <div class="picture" on.mount={watch_size(element)}>
       <canvas id="backdrop" role="img" aria-label="A drained canal under a gantry crane"></canvas>
-      <canvas id="scene" aria-hidden="true" on.click={session.put_down()}></canvas>
+      <canvas id="scene" role="presentation" on.click={session.put_down()}></canvas>
       for target in targets(session.game.heap) { <TargetButton target={target}/> }
     </div>
   </div>

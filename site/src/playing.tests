@@ -1,0 +1,28 @@
+// What the page's tests share. They play heap 1, whose top is like this. An arrow is a hook, and
+// (…) is buried.
+//
+//   milk churn 15 kg £5  →  anchor 55 kg £12
+//   oil drum 30 kg £2    →  (handcart 45 kg £8)  →  (tandem)
+//   bedspring 35 kg £3   →  (tandem)
+//   pram 20 kg £6        →  (bathtub)
+//   and in a loop, (tandem 30 kg £35)  →  (bathtub 65 kg £7)  →  (delivery bike 25 kg £25)  →  (tandem)
+import test_tabs { BrowserTab, css, open_tab, wait }
+
+pub fn open_game(against: Str = "A friend") -> BrowserTab {
+  tab = open_tab("/")
+  tab.set_frame_rate(4)
+  tab.click("New game")
+  tab.click(against)
+  tab.type("Heap number", "1")
+  tab.click("Start")
+  tab
+}
+
+pub fn play(tab: BrowserTab, move: Str) {
+  tab.click(move)
+  wait(3200ms)
+}
+
+pub fn scores(tab: BrowserTab) -> List<Text> { tab.texts(css(".score")) }
+pub fn remarks(tab: BrowserTab) -> List<Text> { tab.texts(css(".remark")) }
+pub fn log(tab: BrowserTab) -> List<Text> { tab.texts(css(".log li")) }

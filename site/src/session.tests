@@ -1,0 +1,70 @@
+import test_tabs { becomes_true, css, open_tab, wait }
+import ./playing { log, open_game, play, scores }
+
+with test_tabs
+
+test "the score waits for the load to land, and no move can be made meanwhile" {
+  tab = open_game()
+  tab.click("Lift the anchor")
+  tab.click("Lift the milk churn")
+  wait(1s)
+  expect scores(tab) == ["Blue £0", "Red £0"] and log(tab).is_empty()
+  wait(2200ms)
+  expect log(tab) == ["Blue lifted the anchor for £12."]
+}
+
+test "a move can be made while the crane is still straining at a refused one" {
+  tab = open_game()
+  tab.click("Lift the bedspring")
+  wait(300ms)
+  play(tab, "Lift the anchor")
+  expect log(tab) == ["Blue lifted the anchor for £12."]
+}
+
+test "the first visit is a game against Nipper, who takes the prize that's left" {
+  tab = open_tab("/")
+  tab.set_frame_rate(4)
+  tab.click("Snip the bathtub from the tandem")
+  expect becomes_true(10s, () => log(tab).size == 2)
+  expect log(tab)[0] == "Nipper lifted the bedspring and the tandem for £38."
+  expect scores(tab) == ["You £0", "Nipper £38"]
+}
+
+test "the player can't move for the rival" {
+  tab = open_game(against: "Mags")
+  tab.click("Snip the old boot from the bicycle")
+  expect becomes_true(2s, () => tab.texts(css(".to-move")) == ["Mags £0"])
+  tab.click("Snip the bathtub from the tandem")
+  wait(10s)
+  expect log(tab).size == 2 and log(tab)[0].starts_with("Mags ")
+  expect tab.count("Snip the bathtub from the tandem") == 1
+}
+
+test "a hint picks out a move, and waits for it to be confirmed" {
+  tab = open_game()
+  play(tab, "Snip the bathtub from the tandem")
+  tab.click("Hint")
+  expect becomes_true(2s, () => tab.is_visible("Lift it") or tab.is_visible("Snip it"))
+  expect tab.texts(css(".trace h2")) == ["Lift the bedspring"] and log(tab).size == 1
+  play(tab, "Lift it")
+  expect scores(tab) == ["Blue £0", "Red £38"] and not tab.is_visible("Lift it")
+}
+
+test "a hint that's overtaken by a move is dropped" {
+  tab = open_game()
+  tab.click("Hint")
+  play(tab, "Lift the anchor")
+  expect tab.texts(css(".trace h2")) == ["Red’s turn"]
+}
+
+test "Undo takes back the player's move at any point in the rival's reply" {
+  set_time_limit(120s)
+  tab = open_game(against: "Mags")
+  expect tab.is_disabled("Undo")
+  tab.click("Lift the anchor")
+  wait(each(1s, 3200ms, 4s, 4600ms, 10s))
+  tab.click("Undo")
+  wait(10s)
+  expect log(tab).is_empty() and scores(tab) == ["You £0", "Mags £0"]
+  expect tab.texts(css(".trace h2")) == ["Your turn"] and tab.count("Lift the anchor") == 1
+}
