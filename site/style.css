@@ -160,6 +160,10 @@ main {
 
 /* Dialogs */
 
+.help { width: 38rem }
+.help h2 { outline: none }
+.help h3 { margin: 1rem 0 0; font-size: 1rem; color: var(--primary-text) }
+.help p { margin: 0.25rem 0 0.5rem }
 dialog label small { display: block }
 .pair { display: grid; grid-template-columns: 1fr 1fr; gap: 1rem; align-items: start }
 

@@ -1,18 +1,34 @@
+// Fishing for Bicycles: two players share a magnet crane over a tangled heap of canal scrap.
+import icons { Icon }
+import widgets/shortcuts
+import widgets/tooltips { Tooltips }
+import ./commands
 import ./ending { Ending }
+import ./help { Help }
 import ./new_game { NewGame }
-import ./panel { Aids, Log, Scores, Trace }
+import ./panel { Aids, Announcements, Log, Scores, Trace }
 import ./session
 import ./stage { Stage }
 
-var is_setting_up = false
+type Sheet = new_game | help
+
+var open_sheet: Sheet? = none
+var listener = shortcuts.Listener()
+
+fn press(event: KeyEvent) {
+  match @listener.press(event, commands.all) {
+    some(:safe_waits) => session.toggle_safe_waits()
+    some(:hint) => session.hint()
+    some(:undo) => session.undo()
+    some(:new_game) => @open_sheet = :new_game
+    some(:help) => @open_sheet = :help
+    none => stage.steer(event)
+  }
+}
 
 view Page() {
-  <div class="page dark">
-    <header>
-      <h1>"Fishing for Bicycles"</h1>
-      <p class="heap-number muted">"Heap {session.setup.heap_number}"</p>
-      <button on.click={@is_setting_up = true}>"New game"</button>
-    </header>
+  <div class="page dark" on.keydown={press(event)}>
+    <Header/>
     <main>
       <Scores/>
       <Stage/>
@@ -21,6 +37,25 @@ view Page() {
       <Trace/>
       <Log/>
     </main>
-    if @is_setting_up { <NewGame on.close={@is_setting_up = false}/> }
+    <Announcements/>
+    <Tooltips/>
+    if @open_sheet == :new_game { <NewGame on.close={@open_sheet = none}/> }
+    if @open_sheet == :help { <Help on.close={@open_sheet = none}/> }
   </div>
+}
+
+view Header() {
+  <header>
+    <h1>"Fishing for Bicycles"</h1>
+    <p class="heap-number muted">"Heap {session.setup.heap_number}"</p>
+    <button
+      class="ghost icon"
+      aria-label="How to play"
+      data-tip="How to play"
+      on.click={@open_sheet = :help}
+    >
+      <Icon name={icons.circle_question_mark}/>
+    </button>
+    <button on.click={@open_sheet = :new_game}>"New game"</button>
+  </header>
 }

@@ -1,4 +1,4 @@
-import test_tabs { css }
+import test_tabs { css, role, wait }
 import ./playing { log, open_game, play, remarks, scores }
 
 with test_tabs
@@ -52,4 +52,43 @@ test "a snip can free a prize for the other player, as the trace warns" {
     "Red lifted the bedspring and the tandem for £38.",
     "Blue snipped the bathtub from the tandem.",
   ]
+}
+
+test "a move can be made with the keys alone, and the arrows carry on from where it was" {
+  tab = open_game()
+  tab.press("down")
+  expect tab.is_focused("Lift the anchor") and tab.texts(css(".totals")) == ["£12 55 of 100 kg"]
+  tab.press("right")
+  expect tab.is_focused("Snip the anchor from the milk churn")
+  tab.press("enter")
+  wait(2s)
+  expect tab.texts(role(:status)) == ["Blue snipped the anchor from the milk churn. Red’s turn"]
+  tab.press("right")
+  expect tab.is_focused("Lift the milk churn")
+  tab.press("u")
+  expect log(tab).is_empty()
+}
+
+test "shortcuts work on the page, but not behind a dialog" {
+  tab = open_game()
+  play(tab, "Lift the anchor")
+  tab.press("s")
+  expect tab.attribute("Safe waits", "aria-pressed") == "true"
+  tab.press("?")
+  tab.press("u")
+  tab.click("Back to the canal")
+  expect log(tab).size == 1
+  tab.press("n")
+  expect tab.is_visible("Play against")
+}
+
+test "after a hint, Enter makes the hinted move and not the one that had the focus" {
+  tab = open_game()
+  play(tab, "Snip the bathtub from the tandem")
+  tab.focus("Lift the anchor")
+  tab.press("h")
+  wait(2s)
+  tab.press("enter")
+  wait(3200ms)
+  expect scores(tab) == ["Blue £0", "Red £38"]
 }

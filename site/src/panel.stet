@@ -21,7 +21,7 @@ pub view Scores() {
 }
 
 pub view Trace() {
-  <section class="trace" aria-label="Trace">
+  <section id="trace" class="trace" aria-label="Trace">
     if session.game.is_over() {
       <h2>"Fished out"</h2>
       <p>"There’s no iron left in the canal."</p>
@@ -33,7 +33,7 @@ pub view Trace() {
       if move is :lift(id) and session.game.heap.holds(id) { <Load id={id}/> }
       <Remarks remarks={words.forecast(session.setup, session.game, move)}/>
       if session.picked == move and session.game.allows(move) {
-        <button class="primary" on.click={session.attempt(move)}>
+        <button id="confirm" class="primary" on.click={session.attempt(move)}>
           if move is :lift(_) { "Lift it" } else { "Snip it" }
         </button>
       }
@@ -99,9 +99,27 @@ pub view Aids() {
 }
 
 pub view Log() {
-  <ol class="log" reversed aria-label="Moves so far" tabindex="0">
+  <ol
+    class="log"
+    reversed
+    aria-label="Moves so far"
+    tabindex="0"
+    on.keydown={if event.key.starts_with("Arrow") { event.stop_propagation() }}
+  >
     for at, turn in reverse session.turns key at {
       <li class={turn.before.turn.name}>{words.report(session.setup, turn)}</li>
     }
   </ol>
+}
+
+// This tells a screen reader what the picture has just shown.
+pub view Announcements() {
+  <p class="sr-only" role="status">
+    if session.turns.last() is some(turn) { "{words.report(session.setup, turn)} " }
+    if session.game.is_over() {
+      {words.outcome(session.setup, session.game)}
+    } else {
+      {words.whose_turn(session.setup, session.game.turn)}
+    }
+  </p>
 }

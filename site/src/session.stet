@@ -118,6 +118,10 @@ pub action hint() {
   if not @takes_input { return }
   @picked = await think(:keeper)
   @hovered = none
+
+  // Enter should now make the move that's traced, and not the one that had the focus.
+  await next_draw()
+  Window.focus("confirm")
 }
 
 fn think(rival: Rival) -> Move? {

@@ -5,7 +5,7 @@ import ./picture/geometry { blend, height, parked_y, point, width }
 import ./picture/painter { paint }
 import ./picture/scene { still }
 import ./picture/pen { draw, fresh_pen }
-import ./picture/targets { Target, targets }
+import ./picture/targets { Target, next_toward, targets }
 import ./picture/tracing { traced, with_safe_marks }
 import ./session
 import ./words
@@ -77,12 +77,33 @@ task paint_scene {
   if fresh_pen(canvas, @pixels) is some(pen) { paint(pen, @scene, @label_scale) }
 }
 
+live all_targets = targets(session.game.heap)
+
+// Where the focus last was. The arrow keys go on from there, even once that piece has gone.
+var cursor = point(width / 2.0, 0.0)
+
+pub fn steer(event: KeyEvent) {
+  if event.alt or event.ctrl or event.meta { return }
+  direction = match event.key {
+    "ArrowLeft" => point(-1.0, 0.0)
+    "ArrowRight" => point(1.0, 0.0)
+    "ArrowUp" => point(0.0, -1.0)
+    "ArrowDown" => point(0.0, 1.0)
+    else => return
+  }
+
+  event.prevent_default()
+  nearest = @all_targets.min_by(target => target.middle.distance_to(@cursor))
+  target = next_toward(@all_targets, @cursor, direction) else nearest else return
+  Window.focus(target.id)
+}
+
 pub view Stage() {
   <div class="stage" on.pointerdown={@is_touching = event.touch}>
     <div class="picture" on.mount={watch_size(element)}>
       <canvas id="backdrop" role="img" aria-label="A drained canal under a gantry crane"></canvas>
       <canvas id="scene" role="presentation" on.click={session.put_down()}></canvas>
-      for target in targets(session.game.heap) { <TargetButton target={target}/> }
+      for target in @all_targets { <TargetButton target={target}/> }
     </div>
   </div>
 }
@@ -90,17 +111,22 @@ pub view Stage() {
 // A clear button over each piece and ring makes the canvas work with keys and screen readers too.
 view TargetButton(target: Target) {
   <button
+    id={target.id}
     class="target plain"
     class.ring={target.move is :snip(_)}
     class.allowed={session.takes_input and session.game.allows(target.move)}
     aria-label={words.order(session.game.heap, target.move)}
+    aria-describedby="trace"
     style.left="{100.0 * target.middle.x / width}%"
     style.top="{100.0 * target.middle.y / height}%"
     style.width="{100.0 * target.size.x / width}%"
     style.height="{100.0 * target.size.y / height}%"
     on.pointermove={if not event.touch { session.hover(target.move) }}
     on.pointerleave={session.unhover(target.move)}
-    on.focus={session.hover(target.move)}
+    on.focus={
+      @cursor = target.middle
+      session.hover(target.move)
+    }
     on.blur={session.unhover(target.move)}
     on.click={
       if @is_touching and event.click_count > 0 {

@@ -5,7 +5,7 @@ import ./chains { bows, curve, ring_radius }
 import ./geometry { Point, level_height, point }
 import ./layout { poses, span }
 
-pub data Target { key id: Text, move: Move, middle: Point, size: Point }
+pub data Target { key id: HtmlName, move: Move, middle: Point, size: Point }
 
 // The pieces come from the top of the heap down. The rings come after them, and so lie over them.
 pub fn targets(heap: Heap) -> List<Target> {
@@ -28,3 +28,15 @@ pub fn targets(heap: Heap) -> List<Target> {
 
   found
 }
+
+// The nearest target in a direction, such as (0, -1) for up. One that's straight ahead is favored.
+pub fn next_toward(all: [Target], from: Point, direction: Point) -> Target? {
+  ahead = all.filter(target => along(target.middle - from, direction) > 8.0)
+  sideways = point(direction.y, -direction.x)
+  ahead.min_by(target => {
+    way = target.middle - from
+    along(way, direction) + 2.0 * along(way, sideways).abs()
+  })
+}
+
+fn along(way: Point, direction: Point) -> F64 { way.x * direction.x + way.y * direction.y }
