@@ -8,6 +8,7 @@ import ./help { Help }
 import ./new_game { NewGame }
 import ./panel { Aids, Announcements, Log, Scores, Trace }
 import ./session
+import ./sound
 import ./stage { Stage }
 
 type Sheet = new_game | help
@@ -16,18 +17,20 @@ var open_sheet: Sheet? = none
 var listener = shortcuts.Listener()
 
 fn press(event: KeyEvent) {
+  sound.wake()
   match @listener.press(event, commands.all) {
     some(:safe_waits) => session.toggle_safe_waits()
     some(:hint) => session.hint()
     some(:undo) => session.undo()
     some(:new_game) => @open_sheet = :new_game
+    some(:mute) => sound.toggle()
     some(:help) => @open_sheet = :help
     none => stage.steer(event)
   }
 }
 
 view Page() {
-  <div class="page dark" on.keydown={press(event)}>
+  <div class="page dark" on.keydown={press(event)} on.pointerup={sound.wake()}>
     <Header/>
     <main>
       <Scores/>
@@ -48,6 +51,15 @@ view Header() {
   <header>
     <h1>"Fishing for Bicycles"</h1>
     <p class="heap-number muted">"Heap {session.setup.heap_number}"</p>
+    <button
+      class="ghost icon"
+      aria-label="Mute"
+      aria-pressed={sound.is_muted}
+      data-tip="Mute"
+      on.click={sound.toggle()}
+    >
+      <Icon name={if sound.is_muted { icons.volume_x } else { icons.volume_2 }}/>
+    </button>
     <button
       class="ghost icon"
       aria-label="How to play"
