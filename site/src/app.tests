@@ -44,7 +44,11 @@ test "a buried piece and one that isn't iron are refused" {
 test "a snip can free a prize for the other player, as the trace warns" {
   tab = open_game()
   tab.hover("Snip the bathtub from the tandem")
-  expect remarks(tab) == ["Red could then lift the bedspring for £38."]
+  expect remarks(tab) == [
+    "Lightens the oil drum’s load from 195 to 105 kg.",
+    "Lightens the bedspring’s load from 155 to 65 kg.",
+    "Red could then lift the bedspring for £38.",
+  ]
   play(tab, "Snip the bathtub from the tandem")
   play(tab, "Lift the bedspring")
   expect scores(tab) == ["Blue £0", "Red £38"]

@@ -1,6 +1,5 @@
 // The bout that's being played, the move that's being acted out, and the one that's being traced.
 import ./picture/motion { Show }
-import ./rules/advice { safe_waits }
 import ./rules/bout { Bout, Setup }
 import ./rules/game { Move }
 import ./rules/rival { Rival, Thought }
@@ -39,8 +38,6 @@ pub live takes_input = @is_awaiting_move and @rival_to_move is none
 
 // The move that's being traced.
 pub live aim = if @takes_input { @hovered else @picked } else { @move_in_hand else @announced }
-
-pub live marked_waits = if @marks_safe_waits and @takes_input { safe_waits(@game) } else { [] }
 
 pub fn toggle_safe_waits() { @marks_safe_waits = not @marks_safe_waits }
 

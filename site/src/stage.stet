@@ -29,7 +29,13 @@ live crane_goal = match session.show?.move else session.aim {
 }
 
 live at_rest = still(session.game)
-live marked = with_safe_marks(@at_rest, session.marked_waits)
+
+live marked = if session.marks_safe_waits and session.takes_input {
+  with_safe_marks(@at_rest, session.game)
+} else {
+  @at_rest
+}
+
 live lit = if session.aim is some(move) { traced(@marked, session.game, move) } else { @marked }
 
 live scene = match session.show {

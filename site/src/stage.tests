@@ -20,6 +20,7 @@ fn ring_color(tab: BrowserTab, snip: Str) -> TestColor {
 }
 
 fn is_green(color: TestColor) -> Bool { color.g > color.r + 50 }
+fn is_amber(color: TestColor) -> Bool { color.r > color.g + 40 and color.g > color.b + 80 }
 
 // Cutting the loop under the tandem frees £38. No other snip leaves a prize within the limit.
 test "the safe waits are counted, and marked when asked for" {
@@ -30,7 +31,7 @@ test "the safe waits are counted, and marked when asked for" {
   tab.click("Safe waits")
   wait(300ms)
   expect is_green(ring_color(tab, "Snip the brass bell from the safe"))
-  expect not is_green(ring_color(tab, "Snip the bathtub from the tandem"))
+  expect is_amber(ring_color(tab, "Snip the bathtub from the tandem"))
 }
 
 fn open_on_phone() -> BrowserTab {

@@ -103,14 +103,34 @@ pub fn forecast(setup: Setup, game: Game, move: Move) -> List<Remark> {
     return [Remark { text, tone: :refused }]
   }
 
-  var remarks = List<Remark>()
-  uncovered = uncovered_by(game, move)
-  if not uncovered.is_empty() {
-    remarks.push(Remark { text: "Uncovers {pieces(game.heap, uncovered)}." })
+  next = game.after(move)
+  effects = match move {
+    :lift(_) => effects_of_lift(game, move)
+    :snip(hook) => effects_of_snip(game.heap, next.heap, hook.to)
   }
 
-  remarks.push(reply(setup, game.after(move), is_a_wait: move is :snip(_)))
-  remarks
+  effects.map(text => Remark { text }) + [reply(setup, next, is_a_wait: move is :snip(_))]
+}
+
+fn effects_of_lift(game: Game, lift: Move) -> List<Text> {
+  uncovered = uncovered_by(game, lift)
+  if uncovered.is_empty() { [] } else { ["Uncovers {pieces(game.heap, uncovered)}."] }
+}
+
+fn effects_of_snip(before: Heap, after: Heap, cut_off: Int) -> List<Text> {
+  var effects = List<Text>()
+  for id in before.ids().filter(id => before.can_grip(id)) {
+    (was, now) = (before.weight(before.load(id)), after.weight(after.load(id)))
+    if now != was {
+      effects.push("Lightens {piece(before, id)}’s load from {was} to {now} kg.")
+    }
+  }
+
+  if not after.pieces[cut_off].kind.is_iron and after.hooks.all(hook => hook.to != cut_off) {
+    effects.push("Leaves {piece(before, cut_off)} in the mud for good.")
+  }
+
+  effects
 }
 
 fn reply(setup: Setup, next: Game, is_a_wait: Bool = false) -> Remark {

@@ -23,8 +23,10 @@ test "a forecast warns of the prize that a move would leave" {
     Remark { text: "Uncovers the racing bike." },
     Remark { text: "Mags could then lift the racing bike for £60.", tone: :risky },
   ]
-  expect forecast(two_people, game, snip(2, 3))
-    == [Remark { text: "A safe wait. Red would have no prize to lift.", tone: :good }]
+  expect forecast(two_people, game, snip(2, 3)) == [
+    Remark { text: "Leaves the tyre in the mud for good." },
+    Remark { text: "A safe wait. Red would have no prize to lift.", tone: :good },
+  ]
   expect forecast(two_people, game.after(:lift(1)), :lift(0)) == [Remark { text: "Ends the game." }]
 }
 
@@ -52,4 +54,10 @@ test "a survey tells of any prize on offer, and counts the safe waits" {
     == "There’s no safe wait: every snip leaves a prize."
   expect survey(game_of(pieces)).map(remark => remark.text)
     == ["No hooks are left, so you have to lift."]
+}
+
+test "treasure isn't called lost while another hook still holds it" {
+  game = game_of([(:cup, 0), (:pram, 2), (:anchor, 4)], hooks: [(1, 0), (2, 0)])
+  expect forecast(two_people, game, snip(1, 0)).map(remark => remark.text)
+    == ["Lightens the pram’s load from 25 to 20 kg.", "Red could then lift the anchor for £52."]
 }

@@ -10,7 +10,7 @@ import ./layout { tag_at }
 import ./machinery { paint_crane, paint_skip }
 import ./pen { Pen, fill, line, placed, text_width, write }
 import ./scene { Chain, Scene, Sprite }
-import ./shapes { Color, Shape, circle, good, ink, mix, oval, paper, plate }
+import ./shapes { Color, Shape, circle, good, ink, mix, oval, paper, plate, risky }
 
 const gloom: Color = 0x1f2e35
 const chain_color: Color = 0xd9cdb4
@@ -136,9 +136,15 @@ fn wire(pen: Pen, color: Color, width: F64, path: Str) {
 
 // The ring's arrow points to the piece that hangs.
 fn paint_ring(pen: Pen, chain: Chain, plain: Color) {
-  if chain.is_marked_safe { wire(pen, good, 3.0, circle(0.0, 0.0, ring_radius + 4.0)) }
+  color = chain.color else match chain.mark {
+    some(:safe) => good
+    some(:unsafe) => risky
+    none => plain
+  }
+
+  // A second circle tells the safe ones apart without relying on their color.
+  if chain.mark == :safe { wire(pen, good, 2.5, circle(0.0, 0.0, ring_radius + 4.0)) }
   fill(pen, ink, circle(0.0, 0.0, ring_radius + 1.5))
-  color = chain.color else if chain.is_marked_safe { good } else { plain }
   fill(pen, color, circle(0.0, 0.0, ring_radius - 1.0))
   line(pen, ink, 3.0, "M-6 0 H6 M1 -5.5 L6.5 0 L1 5.5")
 }

@@ -11,13 +11,16 @@ import ./shapes { Color }
 // `shade` runs from 0 for a piece in the open to 1 for one that's buried.
 pub data Sprite { kind: Kind, pose: Pose, shade: F64, has_tag: Bool, glow: Color? = none }
 
+// Whether snipping a chain would be a safe wait.
+pub type Mark = safe | unsafe
+
 pub data Chain {
   hook: Hook,
   bow: Point,
   color: Color? = none,
   opacity: F64 = 1.0,
   has_ring: Bool = true,
-  is_marked_safe: Bool = false,
+  mark: Mark? = none,
 }
 
 // `magnet` is the middle of the magnet's face, and `reading` is the weight on the crane's dial.

@@ -1,5 +1,5 @@
 // Lights up what a move would bring with it, and any prize that it would leave.
-import ../rules/advice { best_lift, offers_a_prize }
+import ../rules/advice { best_lift, offers_a_prize, safe_waits }
 import ../rules/game { Game, Move }
 import ./scene { Scene }
 import ./shapes { Color, good, paper, refused, risky }
@@ -34,8 +34,12 @@ pub fn traced(take scene: Scene, game: Game, move: Move) -> Scene {
   scene
 }
 
-pub fn with_safe_marks(take scene: Scene, safe_waits: [Move]) -> Scene {
-  for edit chain in scene.chains { chain.is_marked_safe = safe_waits.has(:snip(chain.hook)) }
+pub fn with_safe_marks(take scene: Scene, game: Game) -> Scene {
+  safe = safe_waits(game)
+  for edit chain in scene.chains {
+    chain.mark = if safe.has(:snip(chain.hook)) { :safe } else { :unsafe }
+  }
+
   scene
 }
 
