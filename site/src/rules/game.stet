@@ -83,6 +83,15 @@ pub fn Game.play(edit self, move: Move) -> Bool {
 
   claim @heap.haul(before.turn.other()) == before.heap.haul(before.turn.other())
 
+  // A lift takes its whole load and nothing else. A snip takes away one hook and nothing else.
+  claim if result and move is :lift(id) {
+    every at in 0..before.heap.pieces.size {
+      @heap.holds(at) == (before.heap.holds(at) and not before.heap.load(id).has(at))
+    }
+  }
+
+  claim if result and move is :snip(hook) { @heap.is_snipped_from(before.heap, hook) }
+
   // No move brings up more than the crane can bear, or takes anything out of a skip.
   claim before.heap.weight_left() - @heap.weight_left() <= crane_limit
   claim every id, piece in before.heap.pieces {
@@ -99,7 +108,11 @@ pub fn Game.play(edit self, move: Move) -> Bool {
   true
 }
 
+// The game as it would be after a move. One that's against the rules leaves it as it is.
 pub fn Game.after(self, move: Move) -> Game {
+  claim result.turn == if @allows(move) { @turn.other() } else { @turn }
+  claim if @allows(move) and move is :snip(hook) { result.heap.is_snipped_from(@heap, hook) }
+
   var next = self
   _ = next.play(move)
   next

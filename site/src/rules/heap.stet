@@ -1,6 +1,6 @@
 // The heap of scrap: what's exposed, what hangs from what, and what the crane will lift.
 import ./scrap { Kind, crane_limit }
-import ./tangle { Hook, has_no_repeats, reachable }
+import ./tangle { Hook, has_no_repeats, is_all_that_hangs, reachable }
 
 // A player is known by the bank that their skip stands on.
 pub type Side = left | right
@@ -19,8 +19,15 @@ pub type Column = Int where 0 <= it < columns
 pub data Piece { kind: Kind, column: Column, taken_by: Side? = none }
 
 pub fn Piece.shares_a_column(self, other: Piece) -> Bool {
+  claim result == any column: Int { @lies_across(column) and other.lies_across(column) }
+
+  spec rightmost_start = max(@column, other.column)
+  prove (@lies_across(rightmost_start) and other.lies_across(rightmost_start))
+    == (@column < other.column + other.kind.width and other.column < @column + @kind.width)
   @column < other.column + other.kind.width and other.column < @column + @kind.width
 }
+
+spec fn Piece.lies_across(self, column: Int) -> Bool { @column <= column < @column + @kind.width }
 
 // Why the crane won't lift a piece.
 pub type Obstacle = gone | not_iron | buried | too_heavy
@@ -73,7 +80,7 @@ pub fn Heap.can_grip(self, id: Int) -> Bool {
 // The piece, and then everything that hangs from it.
 pub fn Heap.load(self, id: Int) -> List<Int> {
   require @holds(id)
-  claim has_no_repeats(result)
+  claim is_all_that_hangs(@hooks, id, result) and has_no_repeats(result)
   claim if @hooks.is_empty() { result == [id] }
   claim every piece in result { @holds(piece) }
 
@@ -156,8 +163,12 @@ pub fn Heap.lift(edit self, id: Int, side: Side) {
 
 pub fn Heap.snip(edit self, hook: Hook) {
   require @hooks.has(hook)
-  claim @pieces == old @pieces
-  claim any at, cut in old @hooks { cut == hook and @hooks == (old @hooks).without(at) }
+  claim @is_snipped_from(old self, hook)
 
   _ = @hooks.remove(@hooks.find(hook) else panic("the hook isn't there"))
+}
+
+pub spec fn Heap.is_snipped_from(self, before: Heap, hook: Hook) -> Bool {
+  @pieces == before.pieces
+    and any at, cut in before.hooks { cut == hook and @hooks == before.hooks.without(at) }
 }

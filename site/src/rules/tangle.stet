@@ -6,18 +6,10 @@ pub data Hook { from: Int, to: Int }
 // Everything that comes up with `start`. Each piece is listed after one that it hangs from.
 pub fn reachable(hooks: [Hook], start: Int) -> List<Int> {
   claim terminates
-  claim result.size > 0 and result[0] == start
+  claim is_all_that_hangs(hooks, start, result)
 
   // Nothing is counted twice, even where the hooks form a loop.
   claim has_no_repeats(result)
-
-  // Nothing that's hooked on is left behind.
-  claim every hook in hooks {
-    if result.has(hook.from) { result.has(hook.to) }
-  }
-
-  // Nothing comes up unless it hangs from something that's already coming.
-  claim every at in 1..result.size { hangs_from_earlier(hooks, result, at) }
 
   var found: List<Int> = [start], unfollowed: List<Hook> = hooks
   loop {
@@ -29,6 +21,14 @@ pub fn reachable(hooks: [Hook], start: Int) -> List<Int> {
     piece = unfollowed.remove(next).to
     if not found.has(piece) { found.push(piece) }
   }
+}
+
+// Nothing that's hooked on is left behind, and nothing comes up unless it hangs from something
+// that's already coming.
+pub spec fn is_all_that_hangs(hooks: [Hook], start: Int, pieces: [Int]) -> Bool {
+  pieces.first() == start
+    and (every hook in hooks { not pieces.has(hook.from) or pieces.has(hook.to) })
+    and (every at in 1..pieces.size { hangs_from_earlier(hooks, pieces, at) })
 }
 
 pub spec fn has_no_repeats(pieces: [Int]) -> Bool {
