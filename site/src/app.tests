@@ -96,3 +96,8 @@ test "after a hint, Enter makes the hinted move and not the one that had the foc
   wait(3200ms)
   expect scores(tab) == ["Blue £0", "Red £38"]
 }
+
+test "clicking about at random never breaks the page" {
+  set_time_limit(120s)
+  open_game(against: each("A friend", "Nipper")).run_random_steps(50)
+}

@@ -1,5 +1,5 @@
 import test_tabs { BrowserTab, TestColor, css, open_blank_tab, wait }
-import ./playing { log, open_game, remarks, scores }
+import ./playing { log, open_game, play, remarks, scores }
 
 with test_tabs
 
@@ -12,15 +12,62 @@ test "the picture has a blue sky over brown mud" {
   expect sky.b > sky.r and mud.r > mud.b
 }
 
-// The color of the picture just inside the top of a ring, clear of its arrow.
-fn ring_color(tab: BrowserTab, snip: Str) -> TestColor {
-  (ring, canvas) = (tab.bounding_box(snip), tab.bounding_box(css("#scene")))
-  (x, y) = (ring.x - canvas.x + ring.width * 0.5, ring.y - canvas.y + ring.height * 0.22)
+// The color of the picture near the middle of a move's button. The offset is in the picture's
+// units.
+fn color_near(tab: BrowserTab, move: Str, right: F64, down: F64) -> TestColor {
+  (button, canvas) = (tab.bounding_box(move), tab.bounding_box(css("#scene")))
+  unit = canvas.width / width
+  x = button.x + button.width / 2.0 - canvas.x + right * unit
+  y = button.y + button.height / 2.0 - canvas.y + down * unit
   tab.color_at(css("#scene"), x, y)
 }
 
+// This is just inside the top of a ring, clear of its arrow.
+fn ring_color(tab: BrowserTab, snip: Str) -> TestColor { color_near(tab, snip, 0.0, -9.5) }
+
+fn is_pale(color: TestColor) -> Bool { color.a == 255 and color.r > 180 and color.b > 150 }
+fn is_dark(color: TestColor) -> Bool { color.a == 255 and color.r < 80 and color.b < 80 }
 fn is_green(color: TestColor) -> Bool { color.g > color.r + 50 }
 fn is_amber(color: TestColor) -> Bool { color.r > color.g + 40 and color.g > color.b + 80 }
+
+fn has_pale_tag(tab: BrowserTab, piece: Str) -> Bool {
+  is_pale(color_near(tab, "Lift the {piece}", 0.0, 39.5))
+}
+
+test "only exposed iron has a pale tag, and the tags follow the game" {
+  tab = open_game()
+  tab.resize(1700, 1000)
+  wait(300ms)
+  expect ["pram", "anchor", "bedspring"].all(piece => has_pale_tag(tab, piece))
+  expect not ["tandem", "handcart", "safe", "tyre"].any(piece => has_pale_tag(tab, piece))
+  play(tab, "Lift the milk churn")
+  expect has_pale_tag(tab, "tandem") and has_pale_tag(tab, "handcart")
+}
+
+test "a ring's arrow points to the piece that hangs" {
+  tab = open_game()
+  tab.resize(1700, 1000)
+  wait(300ms)
+
+  // The cone lies to the left of the safe, and the bell to its right. These points are on a barb.
+  for (piece, way) in [("traffic cone", -1.0), ("brass bell", 1.0)] {
+    snip = "Snip the {piece} from the safe"
+    expect is_dark(color_near(tab, snip, 2.5 * way, -4.0))
+    expect is_pale(color_near(tab, snip, -2.5 * way, -4.0))
+  }
+}
+
+test "the picture lights up what's traced, and a lifted piece lands in the lifter's skip" {
+  tab = open_game()
+  tab.hover("Lift the milk churn")
+  wait(300ms)
+  expect is_green(ring_color(tab, "Snip the anchor from the milk churn"))
+  expect not is_green(ring_color(tab, "Snip the brass bell from the safe"))
+  play(tab, "Lift the milk churn")
+  unit = tab.bounding_box(css("#scene")).width / width
+  over_skips = [82.0, 1118.0].map(x => tab.color_at(css("#scene"), x * unit, 272.0 * unit).a)
+  expect over_skips == [255, 0]
+}
 
 // Cutting the loop under the tandem frees £38. No other snip leaves a prize within the limit.
 test "the safe waits are counted, and marked when asked for" {

@@ -32,3 +32,9 @@ test "a snip marks its own chain, its ends, and the prize that it would free" {
   expect scene.sprites.map(sprite => sprite.glow) == [none, none, none, some(risky), some(paper)]
   expect scene.chains.map(chain => chain.color) == [none, some(refused)]
 }
+
+test "a still scene shades just the buried pieces, and has a chain for each hook" {
+  scene = still(sample())
+  expect scene.sprites.map(sprite => sprite.shade) == [0.0, 1.0, 0.0, 0.0, 0.0]
+  expect scene.chains.map(chain => Move.snip(chain.hook)) == [snip(2, 0), snip(3, 4)]
+}
