@@ -8,6 +8,8 @@ test "pointing at a piece traces its load, and pointing away stops" {
   tab.hover("Lift the milk churn")
   expect tab.texts(css(".load li")) == ["milk churn 15 kg", "anchor 55 kg"]
   expect tab.texts(css(".totals")) == ["£17 70 of 100 kg"]
+  (gauge, filled) = (tab.bounding_box(css(".gauge")), tab.bounding_box(css(".gauge span")))
+  expect (filled.width / gauge.width).is_near(0.7, 0.01)
   expect remarks(tab)
     == ["Uncovers the handcart and the tandem.", "Red would have no prize to lift."]
   tab.hover(css("h1"))

@@ -1,5 +1,8 @@
 import test_tabs { BrowserTab, css }
 import ./playing { log, open_game, play, scores }
+import ./rules/dealing { deal }
+import ./rules/game { Game }
+import ./rules/rival { Thought }
 
 with test_tabs
 
@@ -45,4 +48,24 @@ test "a finished game can be undone, or replayed with the other side first" {
   play(tab, "Lift the safe")
   play(tab, "Replay, Nipper first")
   expect tab.is_visible("Heap 1") and log(tab).size == 1 and log(tab)[0].starts_with("Nipper ")
+}
+
+// Always taking the first lift that there is, or else the first snip, loses this heap.
+test "a player who loses is offered the next heap, but no stronger rival" {
+  set_time_limit(120s)
+  tab = open_game(against: "Nipper")
+  tab.set_reduced_motion(true)
+  var game = Game { heap: deal(1), turn: :left }
+  while game.moves().first() is some(move) {
+    play(tab, words.order(game.heap, move))
+    var thought = Thought(game.after(move), :nipper)
+    while not thought.is_done() { thought.try_next() }
+    game = if thought.best is some(reply) { thought.game.after(reply) } else { thought.game }
+  }
+
+  expect tab.texts(css(".ending h2"))
+    == ["Nipper wins by £{game.heap.haul(:right) - game.heap.haul(:left)}"]
+  expect tab.texts(css(".ending button")) == ["Replay, Nipper first", "Next heap"]
+  tab.click("Next heap")
+  expect tab.is_visible("Heap 2") and scores(tab) == ["You £0", "Nipper £0"]
 }

@@ -68,3 +68,29 @@ test "Undo takes back the player's move at any point in the rival's reply" {
   expect log(tab).is_empty() and scores(tab) == ["You £0", "Mags £0"]
   expect tab.texts(css(".trace h2")) == ["Your turn"] and tab.count("Lift the anchor") == 1
 }
+
+test "Undo stops a lift at once" {
+  tab = open_game()
+  tab.click("Lift the anchor")
+  wait(500ms)
+  tab.click("Undo")
+  play(tab, "Lift the milk churn")
+  expect scores(tab) == ["Blue £17", "Red £0"]
+}
+
+test "on every turn, the rival thinks and then traces its move before making it" {
+  tab = open_game(against: "Nipper")
+  tab.set_reduced_motion(true)
+  for (move, reply) in [
+    ("Lift the milk churn", "Snip the tandem from the delivery bike"),
+    ("Snip the bathtub from the tandem", "Snip the tandem from the handcart"),
+  ] {
+    tab.click(move)
+    wait(450ms)
+    expect tab.texts(css(".trace h2")) == ["Nipper’s turn"]
+    wait(600ms)
+    expect tab.texts(css(".trace h2")) == [reply] and tab.count(reply) == 1
+    wait(2s)
+    expect tab.count(reply) == 0
+  }
+}

@@ -1,7 +1,7 @@
 // Paints a scene.
 import browser
 import ../rules/heap { Side }
-import ../rules/scrap { pounds, prize_value }
+import ../rules/scrap { prize_value }
 import ./artwork { artwork }
 import ./chains { Curve, ring_radius }
 import ./flourishes { paint_flourish }
@@ -86,34 +86,24 @@ fn outline(pen: Pen, shapes: [Shape], color: Color, thickness: F64) {
   }
 }
 
-// A piece that the magnet can get hold of has a pale tag, and the others have dark ones.
 fn paint_tag(pen: Pen, sprite: Sprite) {
-  kind = sprite.kind
-  is_pale = kind.is_iron and sprite.shade < 0.5
-  (value, weight) = (pounds(kind.value), "{kind.weight}kg")
-  (value_width, weight_width) = (text_width(pen, value, 17), text_width(pen, weight, 13))
-  whole_width = value_width + weight_width + 16.0
-  fill(pen, if is_pale { paper } else { ink }, plate(0.0, 0.0, whole_width, 23.0, 6.0))
-  (on_pale, on_dark) = value_colors(kind.value)
-  write(
-    pen,
-    value,
-    point(-weight_width / 2.0 - 3.0, 1.0),
-    17,
-    if is_pale { on_pale } else { on_dark },
-  )
-  write(
-    pen,
-    weight,
-    point(value_width / 2.0 + 3.0, 1.5),
-    13,
-    if is_pale { 0x4b545c } else { 0xa3b0b8 },
-  )
+  tag = sprite.tag()
+  value_width = text_width(pen, tag.value, 17)
+  weight_width = text_width(pen, tag.weight, 13)
+  (background, weight_color) = if tag.is_pale { (paper, 0x4b545c) } else { (ink, 0xa3b0b8) }
+  fill(pen, background, plate(0.0, 0.0, value_width + weight_width + 16.0, 23.0, 6.0))
+  color = value_color(sprite.kind.value, tag.is_pale)
+  write(pen, tag.value, point(-weight_width / 2.0 - 3.0, 1.0), 17, color)
+  write(pen, tag.weight, point(value_width / 2.0 + 3.0, 1.5), 13, weight_color)
 }
 
-fn value_colors(value: Int) -> (Color, Color) {
-  if value >= prize_value { return (0x9a5b00, 0xffd166) }
-  if value < 0 { (0xb3261e, 0xff8f80) } else { (ink, 0xdfe6ea) }
+// Prizes are gold, and rubbish is red.
+fn value_color(value: Int, is_on_pale: Bool) -> Color {
+  if value >= prize_value {
+    return if is_on_pale { 0x9a5b00 } else { 0xffd166 }
+  }
+
+  if value < 0 { 0xff8f80 } else if is_on_pale { ink } else { 0xdfe6ea }
 }
 
 fn paint_chain(pen: Pen, curve: Curve, color: Color) {

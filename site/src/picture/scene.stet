@@ -1,7 +1,7 @@
 // All that one frame shows in front of the backdrop, as a plain value.
 import ../rules/game { Game }
 import ../rules/heap { Side }
-import ../rules/scrap { Kind }
+import ../rules/scrap { Kind, pounds }
 import ../rules/tangle { Hook }
 import ./chains { Curve, bows, curve }
 import ./geometry { Point }
@@ -10,6 +10,17 @@ import ./shapes { Color }
 
 // `shade` runs from 0 for a piece in the open to 1 for one that's buried.
 pub data Sprite { kind: Kind, pose: Pose, shade: F64, has_tag: Bool, glow: Color? = none }
+
+// A piece that the magnet can get hold of has a pale tag, and the others have dark ones.
+pub data Tag { value: Text, weight: Text, is_pale: Bool }
+
+pub fn Sprite.tag(self) -> Tag {
+  Tag {
+    value: pounds(@kind.value),
+    weight: "{@kind.weight}kg",
+    is_pale: @kind.is_iron and @shade < 0.5,
+  }
+}
 
 // Whether snipping a chain would be a safe wait.
 pub type Mark = safe | unsafe

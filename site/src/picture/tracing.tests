@@ -38,3 +38,9 @@ test "a still scene shades just the buried pieces, and has a chain for each hook
   expect scene.sprites.map(sprite => sprite.shade) == [0.0, 1.0, 0.0, 0.0, 0.0]
   expect scene.chains.map(chain => Move.snip(chain.hook)) == [snip(2, 0), snip(3, 4)]
 }
+
+test "a tag gives a piece's own value and weight, and is pale only on exposed iron" {
+  tags = still(sample()).sprites.map(sprite => sprite.tag())
+  expect tags[..3].map(tag => "{tag.value} {tag.weight}") == ["−£5 10kg", "£30 10kg", "£6 20kg"]
+  expect tags.map(tag => tag.is_pale) == [false, false, true, true, true]
+}
