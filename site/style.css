@@ -146,7 +146,7 @@ main {
   padding: 1.25rem 1.5rem;
   border: 2px solid #e2a93b;
   border-radius: 1rem;
-  background: #121a20f2;
+  background: #121a20fa;
   box-shadow: 0 1rem 3rem #0009;
 }
 

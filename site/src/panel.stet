@@ -50,7 +50,7 @@ view Guidance() {
     " a piece with a pale tag. All that hangs from it comes too, up to {crane_limit} kg."
   </p>
   <p>"Or " <b>"snip"</b> " a hook at its ring. The arrow points to what hangs."</p>
-  <p class="muted">"Point at anything, or tap it once, to trace it first."</p>
+  <p class="muted">"Point or tap once to trace a move first. The more valuable haul wins."</p>
   <hr/>
   <Remarks remarks={words.survey(session.game)}/>
 }

@@ -24,7 +24,7 @@ var announced: Move? = none
 
 pub live setup = @bout.setup
 
-pub live move_in_hand = if @show is some(show) and not show.is_refusal() {
+live move_in_hand = if @show is some(show) and not show.is_refusal() {
   some(show.move)
 } else {
   none

@@ -3,8 +3,8 @@ import browser
 import ./picture/backdrop { backdrop }
 import ./picture/geometry { blend, height, parked_y, point, width }
 import ./picture/painter { paint }
-import ./picture/scene { still }
 import ./picture/pen { draw, fresh_pen }
+import ./picture/scene { still }
 import ./picture/targets { Target, next_toward, targets }
 import ./picture/tracing { traced, with_safe_marks }
 import ./session
