@@ -19,11 +19,12 @@ const beyond_any_lead = 1_000_000
 pub type Thought {
   pub readonly game: Game,
   sight: Sight,
-  untried: List<Move>,
+  moves: List<Move>,
+  tried: Int = 0,
   pub readonly best: Move?,
   best_lead: Int = -beyond_any_lead,
 }
-  claim every move in @untried { @game.allows(move) }
+  claim every move in @moves { @game.allows(move) }
 
   // The move is always within the rules, and there always is one until the game is over.
   claim if @best is some(move) { @game.allows(move) } else { @game.is_over() }
@@ -32,16 +33,16 @@ pub fn Thought.new(game: Game, rival: Rival) -> Thought {
   claim result.game == game
 
   moves = in_order_of_liking(game, game.moves())
-  prove every move in moves { game.allows(move) }
-  Thought { game, sight: rival.sight, untried: moves.reversed(), best: moves.first() }
+  Thought { game, sight: rival.sight, best: moves.first(), moves }
 }
 
-pub fn Thought.is_done(self) -> Bool { @untried.is_empty() }
+pub fn Thought.is_done(self) -> Bool { @tried >= @moves.size }
 
 pub fn Thought.try_next(edit self) {
   claim @game == old @game
 
-  move = @untried.pop() else return
+  move = @moves.get(@tried) else return
+  @tried += 1
   lead = lead_after(@game, move, @sight, @best_lead, beyond_any_lead)
   if lead > @best_lead {
     @best = move
