@@ -6,7 +6,7 @@
 //   bedspring 35 kg £3   →  (tandem)
 //   pram 20 kg £6        →  (bathtub)
 //   and in a loop, (tandem 30 kg £35)  →  (bathtub 65 kg £7)  →  (delivery bike 25 kg £25)  →  (tandem)
-import test_tabs { BrowserTab, css, open_tab, wait }
+import test_tabs { BrowserTab, css, open_blank_tab, open_tab, wait }
 
 pub fn open_game(against: Str = "A friend") -> BrowserTab {
   tab = open_tab("/")
@@ -15,6 +15,15 @@ pub fn open_game(against: Str = "A friend") -> BrowserTab {
   tab.click(against)
   tab.type("Heap number", "1")
   tab.click("Start")
+  tab
+}
+
+pub fn open_on_phone() -> BrowserTab {
+  tab = open_blank_tab()
+  tab.add_touch_screen()
+  tab.resize(390, 800, pixel_ratio: 2.0)
+  tab.set_frame_rate(4)
+  tab.visit("/")
   tab
 }
 

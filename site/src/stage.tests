@@ -1,5 +1,5 @@
-import test_tabs { BrowserTab, TestColor, css, open_blank_tab, wait }
-import ./playing { log, open_game, play, remarks, scores }
+import test_tabs { BrowserTab, TestColor, css, wait }
+import ./playing { log, open_game, open_on_phone, play, remarks, scores }
 
 with test_tabs
 
@@ -79,15 +79,6 @@ test "the safe waits are counted, and marked when asked for" {
   wait(300ms)
   expect is_green(ring_color(tab, "Snip the brass bell from the safe"))
   expect is_amber(ring_color(tab, "Snip the bathtub from the tandem"))
-}
-
-fn open_on_phone() -> BrowserTab {
-  tab = open_blank_tab()
-  tab.add_touch_screen()
-  tab.resize(390, 800, pixel_ratio: 2.0)
-  tab.set_frame_rate(4)
-  tab.visit("/")
-  tab
 }
 
 test "on a phone, one tap only traces, and a second on the same thing makes the move" {
