@@ -1,6 +1,12 @@
 // What the trace shows once a move has been acted out, if something was pointed at meanwhile.
+import random { Rng }
 import test_tabs { BrowserTab, becomes_true, css, wait }
-import ./playing { open_game, open_on_phone, remarks }
+import ./picture/targets { targets }
+import ./playing { log, open_game, open_on_phone, remarks }
+import ./rules/bout { Bout, Setup }
+import ./rules/dealing { last_heap }
+import ./rules/game { Game, Move }
+import ./rules/rival { Rival, Thought }
 
 with test_tabs
 
@@ -94,4 +100,82 @@ test "a piece that's pointed at during a lift, and stays, is traced afterward" {
   wait(3s)
   expect heading(tab) == "Lift the pram" and tab.texts(css(".totals")) == ["£73 140 of 100 kg"]
   expect remarks(tab) == ["That’s 40 kg more than the crane can bear."]
+}
+
+type Hand = mouse | keys | finger
+
+fn Hand.point(self, tab: BrowserTab, move: Str) {
+  match self {
+    :mouse => tab.hover(move)
+    :keys => tab.focus(move)
+    :finger => tab.tap(move)
+  }
+}
+
+fn Hand.make(self, tab: BrowserTab, move: Str) {
+  @point(tab, move)
+  match self {
+    :mouse => tab.click(move)
+    :keys => tab.press("enter")
+    :finger => tab.tap(move)
+  }
+}
+
+// The heap settles after a move, and can carry a piece or a ring out from under the mouse.
+fn Hand.rests_on(self, tab: BrowserTab, move: Str) -> Bool {
+  self != :mouse or tab.count(css("[aria-label='{move}']:hover")) == 1
+}
+
+fn in_picture(game: Game) -> List<Move> { targets(game.heap).map(target => target.move) }
+
+// Picks from the first list half of the time, however short it is.
+fn draw(edit rng: Rng, favored: [Move], all: [Move]) -> Move {
+  rng.choice(if rng.chance(0.5) and not favored.is_empty() { favored } else { all })
+    else panic("there's nothing to pick")
+}
+
+fn reply_of(rival: Rival, game: Game) -> Move? {
+  var thought = Thought(game, rival)
+  while not thought.is_done() { thought.try_next() }
+  thought.best
+}
+
+test "a turn begins with a trace of what's pointed at, just if that's still in the canal" {
+  set_time_limit(120s)
+  (hand, rival) = (each(Hand.mouse, Hand.keys, Hand.finger), each(none, some(Rival.nipper)))
+  var rng = random.stream(Int(hand), if rival is none { 0 } else { 1 })
+  setup = Setup { heap_number: 1 + rng.below(last_heap), rival, starter: :left }
+  var bout = Bout(setup)
+  tab = open_game(
+    against: rival?.label else "A friend",
+    heap: setup.heap_number,
+    has_touch: hand == :finger,
+  )
+  tab.set_reduced_motion(true)
+  for _ in 0..8 {
+    move = draw(edit rng, bout.game.lifts(), bout.game.moves())
+    hand.make(tab, words.order(bout.game.heap, move))
+    var shown = copy bout.game
+    expect bout.play(move)
+    if rival is some(opponent) and reply_of(opponent, bout.game) is some(reply) {
+      wait_until_rival_acts_out(tab, words.order(bout.game.heap, reply))
+      shown = bout.game
+      expect bout.play(reply)
+    }
+
+    if bout.game.is_over() { break }
+    staying = in_picture(bout.game)
+    pointed = draw(edit rng, in_picture(shown).filter(it => not staying.has(it)), staying)
+    label = words.order(shown.heap, pointed)
+    hand.point(tab, label)
+    wait(500ms)
+    expect log(tab).size == bout.turns.size
+    (title, expected) = if staying.has(pointed) and hand.rests_on(tab, label) {
+      (label, words.forecast(setup, bout.game, pointed))
+    } else {
+      (words.whose_turn(setup, bout.game.turn), words.survey(bout.game))
+    }
+
+    expect heading(tab) == title and remarks(tab) == expected.map(remark => remark.text)
+  }
 }

@@ -6,14 +6,16 @@
 //   bedspring 35 kg £3   →  (tandem)
 //   pram 20 kg £6        →  (bathtub)
 //   and in a loop, (tandem 30 kg £35)  →  (bathtub 65 kg £7)  →  (delivery bike 25 kg £25)  →  (tandem)
-import test_tabs { BrowserTab, css, open_blank_tab, open_tab, wait }
+import test_tabs { BrowserTab, css, open_blank_tab, wait }
 
-pub fn open_game(against: Str = "A friend") -> BrowserTab {
-  tab = open_tab("/")
+pub fn open_game(against: Str = "A friend", heap: Int = 1, has_touch: Bool = false) -> BrowserTab {
+  tab = open_blank_tab()
+  if has_touch { tab.add_touch_screen() }
+  tab.visit("/")
   tab.set_frame_rate(4)
   tab.click("New game")
   tab.click(against)
-  tab.type("Heap number", "1")
+  tab.type("Heap number", "{heap}")
   tab.click("Start")
   tab
 }

@@ -85,6 +85,9 @@ task paint_scene {
 
 live all_targets = targets(session.game.heap)
 
+// The trace only ever names a piece or a hook that's in the picture.
+tested claim if session.aim is some(move) { @all_targets.any(target => target.move == move) }
+
 // Where the focus last was. The arrow keys go on from there, even once that piece has gone.
 var cursor = point(width / 2.0, 0.0)
 
