@@ -17,6 +17,9 @@ tap once to trace and again to move. The arrow keys and Enter work too, and `?` 
 The trace shows the load, what the move would uncover or lighten, and the best prize that it would
 leave. **Safe waits** marks the snips that leave none, and **Hint** asks the strongest rival.
 
+Nothing that a move took away is traced once that move has been acted out. If you were pointing at
+it, the panel shows whose turn it is and how things stand.
+
 The game is kept across a reload. Two tabs play separately, and the one that moved last is kept.
 
 ## The rules
@@ -58,8 +61,10 @@ These hold for every heap, in any call that returns. The claims are in site/src/
 - That a dealt heap fits the canal, has a loop, offers no prize on the first move, and has only iron
   above the mud, so that all of its iron comes up in the end.
 - That every game ends, and that the stacking in the picture agrees with what's exposed.
-- All that the page shows and does: its words and figures, some pixels of the canvas, Undo, saving,
-  touch and keys. The sounds are run in the tests, but nobody has listened to them.
+- That the trace only names a piece or a hook that's still in the canal. It's a tested claim in
+  stage.stet, which every page test tries.
+- All else that the page shows and does: its words and figures, some pixels of the canvas, Undo,
+  saving, touch and keys. The sounds are run in the tests, but nobody has listened to them.
 
 ## The code
 

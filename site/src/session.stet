@@ -36,8 +36,11 @@ live is_awaiting_move = @move_in_hand is none and not @game.is_over()
 live rival_to_move = if @is_awaiting_move { @setup.rival_on(@game.turn) } else { none }
 pub live takes_input = @is_awaiting_move and @rival_to_move is none
 
+// A move can take away what's hovered, and a button that's removed never hears that it's been left.
+live pointed_at = if @hovered is some(move) and @game.is_in_canal(move) { @hovered } else { none }
+
 // The move that's being traced.
-pub live aim = if @takes_input { @hovered else @picked } else { @move_in_hand else @announced }
+pub live aim = if @takes_input { @pointed_at else @picked } else { @move_in_hand else @announced }
 
 pub fn toggle_safe_waits() { @marks_safe_waits = not @marks_safe_waits }
 

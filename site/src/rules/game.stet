@@ -25,6 +25,16 @@ pub fn Game.allows(self, move: Move) -> Bool {
   }
 }
 
+// Whether the piece or hook that a move names is still there, even if the move would be refused.
+pub fn Game.is_in_canal(self, move: Move) -> Bool {
+  claim if @allows(move) { result }
+
+  match move {
+    :lift(id) => @heap.holds(id)
+    :snip(hook) => @heap.hooks.has(hook)
+  }
+}
+
 pub fn Game.lifts(self) -> List<Move> {
   claim every move: Move { result.has(move) == (move is :lift(_) and @allows(move)) }
 
