@@ -102,6 +102,16 @@ test "a piece that's pointed at during a lift, and stays, is traced afterward" {
   expect remarks(tab) == ["That’s 40 kg more than the crane can bear."]
 }
 
+test "a piece that's pointed at during the player's lift is still traced after the rival's reply" {
+  tab = open_game(against: "Nipper")
+  tab.click("Lift the anchor")
+  wait(300ms)
+  tab.hover("Lift the pram")
+  expect becomes_true(10s, () => log(tab).size == 2)
+  expect heading(tab) == "Lift the pram" and tab.texts(css(".totals")) == ["£73 140 of 100 kg"]
+  expect tab.texts(css(".eyebrow")) == ["Your turn"]
+}
+
 type Hand = mouse | keys | finger
 
 fn Hand.point(self, tab: BrowserTab, move: Str) {
