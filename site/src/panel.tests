@@ -162,14 +162,18 @@ test "a turn begins with a trace of what's pointed at, just if that's still in t
     has_touch: hand == :finger,
   )
   tab.set_reduced_motion(true)
-  for _ in 0..8 {
+  for round in 0..9 {
     move = draw(edit rng, bout.game.lifts(), bout.game.moves())
     hand.make(tab, words.order(bout.game.heap, move))
     var shown = copy bout.game
     expect bout.play(move)
+
+    // The hand points during the player's own move, as the rival traces its reply, or during that.
     if rival is some(opponent) and reply_of(opponent, bout.game) is some(reply) {
-      wait_until_rival_acts_out(tab, words.order(bout.game.heap, reply))
-      shown = bout.game
+      order = words.order(bout.game.heap, reply)
+      if round % 3 > 0 { shown = bout.game }
+      if round % 3 == 1 { expect becomes_true(10s, () => heading(tab) == order) }
+      if round % 3 == 2 { wait_until_rival_acts_out(tab, order) }
       expect bout.play(reply)
     }
 
@@ -178,8 +182,8 @@ test "a turn begins with a trace of what's pointed at, just if that's still in t
     pointed = draw(edit rng, in_picture(shown).filter(it => not staying.has(it)), staying)
     label = words.order(shown.heap, pointed)
     hand.point(tab, label)
-    wait(500ms)
-    expect log(tab).size == bout.turns.size
+    expect becomes_true(10s, () => log(tab).size == bout.turns.size)
+    wait(100ms)
     (title, expected) = if staying.has(pointed) and hand.rests_on(tab, label) {
       (label, words.forecast(setup, bout.game, pointed))
     } else {
