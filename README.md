@@ -18,7 +18,8 @@ The trace shows the load, what the move would uncover or lighten, and the best p
 leave. **Safe waits** marks the snips that leave none, and **Hint** asks the strongest rival.
 
 Nothing that a move took away is traced once that move has been acted out. If you were pointing at
-it, the panel shows whose turn it is and how things stand.
+it, the panel shows whose turn it is and how things stand. If you point at something that stays,
+during your own move or the rival's, it's traced when a person's turn begins.
 
 The game is kept across a reload. Two tabs play separately, and the one that moved last is kept.
 

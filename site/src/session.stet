@@ -64,10 +64,15 @@ pub fn undo() {
 }
 
 fn drop_everything() {
-  hint.stop()
   act_out.stop()
   @show = none
   @hovered = none
+  drop_plans()
+}
+
+// A move ends every plan for its turn, but the pointer and the focus are still where they were.
+fn drop_plans() {
+  hint.stop()
   @picked = none
   @announced = none
 }
@@ -95,7 +100,7 @@ fn make(move: Move) {
   before = copy @bout.game
   if not @bout.play(move) { return }
   saving.save(@bout)
-  drop_everything()
+  drop_plans()
   act_out(Show(before, move))
 }
 
