@@ -17,6 +17,16 @@ test "a move that's refused doesn't cost the turn" {
   expect game == start
 }
 
+test "a lift takes away its load, the load's hooks, and any hook that slips off it" {
+  game = game_of([(:cup, 0), (:pram, 2), (:anchor, 4), (:tyre, 6)], hooks: [(1, 0), (2, 0), (2, 3)])
+  moves = [
+    Move.lift(0), Move.lift(1), Move.lift(2), Move.lift(3), snip(1, 0), snip(2, 0), snip(2, 3),
+  ]
+  expect moves.all(move => game.is_in_canal(move))
+  expect moves.filter(move => game.after(:lift(1)).is_in_canal(move))
+    == [Move.lift(2), Move.lift(3), snip(2, 3)]
+}
+
 test "the game ends with the last iron, though hooks are left, and may be a draw" {
   game = game_of([(:cup, 0), (:tyre, 2), (:pram, 4), (:pram, 6)], hooks: [(0, 1)])
   end = game.after(:lift(2)).after(:lift(3))
