@@ -44,12 +44,22 @@ fn is_there(pieces: [Piece], id: Int) -> Bool {
 
 pub fn Heap.new(pieces: [Piece], hooks: [Hook]) -> Heap {
   require hooks.all(hook => is_there(pieces, hook.from) and is_there(pieces, hook.to))
+  claim result.pieces == pieces and result.hooks == hooks
 
   Heap { pieces, hooks }
 }
 
-pub fn Heap.ids(self) -> List<Int> { List.filled_by(@pieces.size, id => Int(id)) }
-pub fn Heap.holds(self, id: Int) -> Bool { is_there(@pieces, id) }
+pub fn Heap.ids(self) -> List<Int> {
+  claim result == range_list(0, @pieces.size)
+
+  List.filled_by(@pieces.size, id => Int(id))
+}
+
+pub fn Heap.holds(self, id: Int) -> Bool {
+  claim result == (@pieces.get(id) is some(piece) and piece.taken_by is none)
+
+  is_there(@pieces, id)
+}
 
 // Whether the piece is in the canal with nothing over it.
 pub fn Heap.is_exposed(self, id: Int) -> Bool {
@@ -64,16 +74,27 @@ pub fn Heap.is_exposed(self, id: Int) -> Bool {
 }
 
 pub fn Heap.lies_over(self, upper: Int, lower: Int) -> Bool {
+  claim result
+    == (@holds(upper) and @holds(lower) and lower < upper and any column: Int {
+      @pieces[upper].lies_across(column) and @pieces[lower].lies_across(column)
+    })
+
   upper > lower
     and @holds(upper)
     and @holds(lower)
     and @pieces[upper].shares_a_column(@pieces[lower])
 }
 
-pub fn Heap.lying_over(self, id: Int) -> List<Int> { @ids().filter(other => @lies_over(other, id)) }
+pub fn Heap.lying_over(self, id: Int) -> List<Int> {
+  claim every other: Int { result.has(other) == @lies_over(other, id) }
+
+  @ids().filter(other => @lies_over(other, id))
+}
 
 // Whether the magnet can get hold of the piece, whatever hangs from it.
 pub fn Heap.can_grip(self, id: Int) -> Bool {
+  claim result == (@is_exposed(id) and @pieces[id].kind.is_iron)
+
   @holds(id) and @pieces[id].kind.is_iron and @is_exposed(id)
 }
 
@@ -102,6 +123,13 @@ pub fn Heap.value(self, ids: [Int]) -> Int {
 pub fn Heap.obstacle(self, id: Int) -> Obstacle? {
   claim (result is none) == (@can_grip(id) and @weight(@load(id)) <= crane_limit)
 
+  // The reason is a true one, and it's the first that applies.
+  spec is_iron = @holds(id) and @pieces[id].kind.is_iron
+  claim (result == :gone) == not @holds(id)
+  claim (result == :not_iron) == (@holds(id) and not is_iron)
+  claim (result == :buried) == (is_iron and not @lying_over(id).is_empty())
+  claim (result == :too_heavy) == (@can_grip(id) and @weight(@load(id)) > crane_limit)
+
   if not @holds(id) { return :gone }
   if not @pieces[id].kind.is_iron { return :not_iron }
   if not @is_exposed(id) { return :buried }
@@ -113,12 +141,24 @@ pub fn Heap.can_lift(self, id: Int) -> Bool { @obstacle(id) is none }
 
 // What's in one player's skip, with the most valuable first.
 pub fn Heap.skip(self, side: Side) -> List<Kind> {
+  claim every kind: Kind {
+    result.count(it => it == kind)
+      == @pieces.count(piece => piece.kind == kind and piece.taken_by == side)
+  }
+
+  claim result.sum(kind => kind.value) == @haul(side)
+  claim every at in 1..result.size { result[at - 1].value >= result[at].value }
+
   taken = @pieces.filter(piece => piece.taken_by == side)
   taken.map(piece => piece.kind).sorted_by(kind => -kind.value)
 }
 
 // What everything in one player's skip is worth.
-pub fn Heap.haul(self, side: Side) -> Int { @pieces.sum(piece => worth_to(side, piece)) }
+pub fn Heap.haul(self, side: Side) -> Int {
+  claim result == @pieces.filter(piece => piece.taken_by == side).sum(piece => piece.kind.value)
+
+  @pieces.sum(piece => worth_to(side, piece))
+}
 
 fn worth_to(side: Side, piece: Piece) -> Int {
   if piece.taken_by == side { piece.kind.value } else { 0 }
