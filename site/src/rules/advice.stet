@@ -1,6 +1,7 @@
 // Looks one move ahead, to see what a lift or a snip would leave for the other player.
 import ./game { Game, Move }
 import ./scrap { prize_value }
+import ./tangle { has_no_repeats }
 
 // The most valuable lift that the player to move can make.
 pub fn best_lift(game: Game) -> Move? {
@@ -35,6 +36,22 @@ pub fn safe_waits(game: Game) -> List<Move> {
 
 // The pieces that are buried now, and would be exposed after the move.
 pub fn uncovered_by(game: Game, move: Move) -> List<Int> {
+  claim every id: Int {
+    result.has(id) == (game.after(move).heap.is_exposed(id) and not game.heap.is_exposed(id))
+  }
+
+  claim has_no_repeats(result)
+
+  // Only a lift uncovers anything, and then just what had nothing but the load over it.
+  claim if move is :snip(_) or not game.allows(move) { result.is_empty() }
+  claim if move is :lift(lifted) and game.allows(move) {
+    load = game.heap.load(lifted)
+    every id: Int {
+      over = game.heap.lying_over(id)
+      result.has(id) == (not load.has(id) and not over.is_empty() and over.all(it => load.has(it)))
+    }
+  }
+
   next = game.after(move)
   game.heap.ids().filter(id => next.heap.is_exposed(id) and not game.heap.is_exposed(id))
 }

@@ -32,6 +32,9 @@ pub fn Bout.play(edit self, move: Move) -> Bool {
     identical(self, old self)
   }
 
+  // A move leaves the very game that the trace and the rivals foresaw.
+  claim @game == (old @game).after(move) and @setup == old @setup
+
   turn = Turn { before: copy @game, move }
   if not @game.play(move) { return false }
   @turns.push(turn)

@@ -19,6 +19,12 @@ pub fn Game.is_over(self) -> Bool {
 }
 
 pub fn Game.allows(self, move: Move) -> Bool {
+  claim if move is :lift(id) {
+    result == (@heap.can_grip(id) and @heap.weight(@heap.load(id)) <= crane_limit)
+  }
+
+  claim if move is :snip(hook) { result == (@heap.hooks.has(hook) and not @is_over()) }
+
   match move {
     :lift(id) => @heap.can_lift(id)
     :snip(hook) => @heap.hooks.has(hook) and not @is_over()
@@ -28,6 +34,8 @@ pub fn Game.allows(self, move: Move) -> Bool {
 // Whether the piece or hook that a move names is still there, even if the move would be refused.
 pub fn Game.is_in_canal(self, move: Move) -> Bool {
   claim if @allows(move) { result }
+  claim if move is :lift(id) { result == @heap.holds(id) }
+  claim if move is :snip(hook) { result == @heap.hooks.has(hook) }
 
   match move {
     :lift(id) => @heap.holds(id)
@@ -82,25 +90,33 @@ pub fn Game.gain(self, move: Move) -> Int {
   }
 }
 
+// All that a move does. A lift takes its whole load and nothing else, and a snip takes away one
+// hook and nothing else.
+pub spec fn Game.comes_of(self, before: Game, move: Move) -> Bool {
+  (mover, other) = (before.turn, before.turn.other())
+  before.allows(move)
+    and @turn == other
+    and @heap.haul(mover) == before.heap.haul(mover) + before.gain(move)
+    and @heap.haul(other) == before.heap.haul(other)
+    and match move {
+      :lift(id) => @heap.is_lifted_from(before.heap, before.heap.load(id), mover)
+      :snip(hook) => @heap.is_snipped_from(before.heap, hook)
+    }
+}
+
 // Returns false, and changes nothing, if the move is against the rules.
 pub fn Game.play(edit self, move: Move) -> Bool {
   spec before = old self
   claim result == before.allows(move)
-  claim if result { @turn == before.turn.other() } else { identical(self, before) }
-  claim if result {
-    @heap.haul(before.turn) == before.heap.haul(before.turn) + before.gain(move)
-  }
+  claim if result { @comes_of(before, move) } else { identical(self, before) }
 
-  claim @heap.haul(before.turn.other()) == before.heap.haul(before.turn.other())
-
-  // A lift takes its whole load and nothing else. A snip takes away one hook and nothing else.
-  claim if result and move is :lift(id) {
-    every at in 0..before.heap.pieces.size {
-      @heap.holds(at) == (before.heap.holds(at) and not before.heap.load(id).has(at))
+  // A hook outlasts a lift just if both of its ends are still in the canal.
+  claim if result and move is :lift(_) {
+    every hook: Hook {
+      @heap.hooks.has(hook)
+        == (before.heap.hooks.has(hook) and @heap.holds(hook.from) and @heap.holds(hook.to))
     }
   }
-
-  claim if result and move is :snip(hook) { @heap.is_snipped_from(before.heap, hook) }
 
   // No move brings up more than the crane can bear, or takes anything out of a skip.
   claim before.heap.weight_left() - @heap.weight_left() <= crane_limit
@@ -120,8 +136,7 @@ pub fn Game.play(edit self, move: Move) -> Bool {
 
 // The game as it would be after a move. One that's against the rules leaves it as it is.
 pub fn Game.after(self, move: Move) -> Game {
-  claim result.turn == if @allows(move) { @turn.other() } else { @turn }
-  claim if @allows(move) and move is :snip(hook) { result.heap.is_snipped_from(@heap, hook) }
+  claim if @allows(move) { result.comes_of(self, move) } else { identical(result, self) }
 
   var next = self
   _ = next.play(move)

@@ -175,12 +175,7 @@ spec fn weight_in_canal(piece: Piece) -> Int {
 pub fn Heap.lift(edit self, id: Int, side: Side) {
   require @can_lift(id)
   spec load = (old self).load(id)
-  claim @pieces.size == old @pieces.size
-  claim every at, piece in old @pieces {
-    @pieces[at] == if load.has(at) { Piece { ..piece, taken_by: side } } else { piece }
-  }
-
-  claim @hooks == (old @hooks).filter(hook => not load.has(hook.to))
+  claim @is_lifted_from(old self, load, side)
   claim @haul(side) == (old self).haul(side) + (old self).value(load)
   claim @haul(side.other()) == (old self).haul(side.other())
   claim @weight_left() == (old self).weight_left() - (old self).weight(load)
@@ -199,6 +194,15 @@ pub fn Heap.lift(edit self, id: Int, side: Side) {
 
     @pieces[taken].taken_by = side
   }
+}
+
+// The load is in the skip, every hook that led to it has gone, and all else is as it was.
+pub spec fn Heap.is_lifted_from(self, before: Heap, load: [Int], side: Side) -> Bool {
+  @pieces.size == before.pieces.size
+    and @hooks == before.hooks.filter(hook => not load.has(hook.to))
+    and every at, piece in before.pieces {
+      @pieces[at] == if load.has(at) { Piece { ..piece, taken_by: side } } else { piece }
+    }
 }
 
 pub fn Heap.snip(edit self, hook: Hook) {
