@@ -98,6 +98,7 @@ pub spec fn Game.comes_of(self, before: Game, move: Move) -> Bool {
     and @turn == other
     and @heap.haul(mover) == before.heap.haul(mover) + before.gain(move)
     and @heap.haul(other) == before.heap.haul(other)
+    and @heap.things_left() < before.heap.things_left()
     and match move {
       :lift(id) => @heap.is_lifted_from(before.heap, before.heap.load(id), mover)
       :snip(hook) => @heap.is_snipped_from(before.heap, hook)
@@ -141,6 +142,15 @@ pub fn Game.after(self, move: Move) -> Game {
   var next = self
   _ = next.play(move)
   next
+}
+
+// Every game ends: however it's played, it has at most one move for each piece and each hook.
+pub proof fn every_game_ends(games: [Game], moves: [Move]) {
+  require games.size == moves.size + 1
+  require every at, move in moves { games[at + 1].comes_of(games[at], move) }
+  claim moves.size <= games[0].heap.things_left()
+
+  if moves.size > 0 { every_game_ends(games[1..], moves[1..]) }
 }
 
 // Whose haul is worth more. At the end, that's the winner.

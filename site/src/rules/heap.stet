@@ -171,6 +171,11 @@ spec fn weight_in_canal(piece: Piece) -> Int {
   if piece.taken_by is none { piece.kind.weight } else { 0 }
 }
 
+// How many pieces and hooks are still in the canal.
+pub spec fn Heap.things_left(self) -> Int { count_in_canal(@pieces) + @hooks.size }
+
+spec fn count_in_canal(pieces: [Piece]) -> Int { pieces.count(piece => piece.taken_by is none) }
+
 // Puts a piece's whole load in a player's skip. Hooks that led to the load from the rest slip off.
 pub fn Heap.lift(edit self, id: Int, side: Side) {
   require @can_lift(id)
@@ -179,6 +184,7 @@ pub fn Heap.lift(edit self, id: Int, side: Side) {
   claim @haul(side) == (old self).haul(side) + (old self).value(load)
   claim @haul(side.other()) == (old self).haul(side.other())
   claim @weight_left() == (old self).weight_left() - (old self).weight(load)
+  claim @things_left() < (old self).things_left()
 
   lifted = @load(id)
   @hooks.retain(hook => not lifted.has(hook.to))
@@ -191,6 +197,7 @@ pub fn Heap.lift(edit self, id: Int, side: Side) {
     invariant @haul(side) == (old self).haul(side) + (old self).value(lifted[..done])
     invariant @haul(side.other()) == (old self).haul(side.other())
     invariant @weight_left() == (old self).weight_left() - (old self).weight(lifted[..done])
+    invariant count_in_canal(@pieces) == count_in_canal(old @pieces) - done
 
     @pieces[taken].taken_by = side
   }

@@ -24,22 +24,35 @@ pub type Thought {
   pub readonly best: Move?,
   best_lead: Int = -beyond_any_lead,
 }
-  claim every move in @moves { @game.allows(move) }
+  // It weighs up every lift and every snip that's allowed.
+  claim every move: Move { @moves.has(move) == @game.allows(move) }
+  claim @sight.moves + @sight.lifts > 0
+  claim 0 <= @tried <= @moves.size
 
   // The move is always within the rules, and there always is one until the game is over.
   claim if @best is some(move) { @game.allows(move) } else { @game.is_over() }
 
 pub fn Thought.new(game: Game, rival: Rival) -> Thought {
-  claim result.game == game
+  claim result.game == game and result.sight == rival.sight and result.tried == 0
 
   moves = in_order_of_liking(game, game.moves())
   Thought { game, sight: rival.sight, best: moves.first(), moves }
 }
 
-pub fn Thought.is_done(self) -> Bool { @tried >= @moves.size }
+pub spec fn Thought.moves_left(self) -> Int { @moves.size - @tried }
+
+pub fn Thought.is_done(self) -> Bool {
+  claim result == (@moves_left() == 0)
+
+  @tried >= @moves.size
+}
 
 pub fn Thought.try_next(edit self) {
-  claim @game == old @game
+  claim @game == old @game and @sight == old @sight and @moves == old @moves
+
+  // Nobody thinks for ever: each call ends, and leaves one move fewer to try.
+  claim terminates
+  claim @moves_left() == max((old self).moves_left() - 1, 0)
 
   move = @moves.get(@tried) else return
   @tried += 1
@@ -53,11 +66,17 @@ pub fn Thought.try_next(edit self) {
 // How much more than the other player the one who makes this move can count on gaining. This is an
 // alpha-beta search, so an answer that isn't between `floor` and `ceiling` is only a bound.
 fn lead_after(game: Game, move: Move, sight: Sight, floor: Int, ceiling: Int) -> Int {
+  proved require sight.moves + sight.lifts > 0
+  decreases (sight.moves + sight.lifts, 0)
+
   gain = game.gain(move)
   gain - best_lead(game.after(move), sight.one_turn_on(), gain - ceiling, gain - floor)
 }
 
 fn best_lead(game: Game, sight: Sight, floor: Int, ceiling: Int) -> Int {
+  proved require sight.moves + sight.lifts >= 0
+  decreases (sight.moves + sight.lifts, 1)
+
   if sight.moves + sight.lifts == 0 or game.is_over() { return 0 }
 
   // Where snips are no longer tried one by one, any hook stands for the chance to wait.
@@ -78,7 +97,7 @@ fn Sight.one_turn_on(self) -> Sight {
 // Of moves that look equally good the first is played. So a rival doesn't snip when a lift does as
 // well, and doesn't cut off treasure just to pass the time.
 fn in_order_of_liking(game: Game, moves: [Move]) -> List<Move> {
-  claim result.size == moves.size and every move in result { moves.has(move) }
+  claim is_permutation(result, moves)
 
   moves.sorted_by(move => -appeal(game, move))
 }
