@@ -8,6 +8,9 @@ import ./rival { Rival }
 pub data Setup { heap_number: HeapNumber, rival: Rival?, starter: Side }
 
 pub fn Setup.rival_on(self, side: Side) -> Rival? {
+  claim (result is none) == (side == :left or @rival is none)
+  claim result is none or result == @rival
+
   if side == :right { @rival } else { none }
 }
 
@@ -15,12 +18,30 @@ pub fn Setup.on_next_heap(self) -> Setup {
   Setup { ..self, heap_number: @heap_number % last_heap + 1 }
 }
 
+pub fn Setup.opening(self) -> Game {
+  claim result.heap == deal(@heap_number) and result.turn == @starter
+
+  Game { heap: deal(@heap_number), turn: @starter }
+}
+
 pub data Turn { before: Game, move: Move }
 
 pub type Bout { pub readonly setup: Setup, pub readonly game: Game, pub readonly turns: List<Turn> }
+  // The game is the deal with the turns played on it, and each of them was allowed.
+  claim @setup.opening() returns _ and game_at(@turns, @game, 0) == @setup.opening()
+  claim every at, turn in @turns {
+    game_at(@turns, @game, at + 1).comes_of(turn.before, turn.move)
+  }
+
+// The game as it stood once some number of the turns had been taken.
+spec fn game_at(turns: [Turn], latest: Game, count: Int) -> Game {
+  if 0 <= count < turns.size { turns[count].before } else { latest }
+}
 
 pub fn Bout.new(setup: Setup) -> Bout {
-  Bout { setup, game: Game { heap: deal(setup.heap_number), turn: setup.starter }, turns: [] }
+  claim result.setup == setup and result.turns.is_empty()
+
+  Bout { setup, game: setup.opening(), turns: [] }
 }
 
 // Returns false, and changes nothing, if the move is against the rules.
@@ -46,11 +67,34 @@ fn Bout.last_turn_by_hand(self) -> Size? {
   @turns.find_last_where(turn => @setup.rival_on(turn.before.turn) is none)
 }
 
-pub fn Bout.can_undo(self) -> Bool { @last_turn_by_hand() is not none }
+spec fn Setup.is_by_hand(self, turn: Turn) -> Bool { @rival is none or turn.before.turn == :left }
+
+pub fn Bout.can_undo(self) -> Bool {
+  claim result == any turn in @turns { @setup.is_by_hand(turn) }
+
+  @last_turn_by_hand() is not none
+}
 
 // Takes back a person's latest move, along with any reply that the rival has made to it.
 pub fn Bout.undo(edit self) {
+  spec before = old self
+  claim if not before.can_undo() { identical(self, before) }
+  claim if before.can_undo() {
+    @turns.size < before.turns.size
+      and @setup == before.setup
+      and @turns == before.turns[..@turns.size]
+      and @game == before.turns[@turns.size].before
+      and @setup.is_by_hand(before.turns[@turns.size])
+      and every turn in before.turns[@turns.size + 1..] { not @setup.is_by_hand(turn) }
+  }
+
+  // Undo never hands the move to the rival, and takes back at most one move of each player's.
+  claim if before.can_undo() { @setup.rival_on(@game.turn) is none }
+  claim before.turns.size - @turns.size <= if @setup.rival is none { 1 } else { 2 }
+
   at = @last_turn_by_hand() else return
+  prove if at + 2 < @turns.size { @turns[at + 1].before.turn != @turns[at + 2].before.turn }
+
   @game = @turns[at].before
   @turns.truncate(at)
 }
