@@ -1,7 +1,7 @@
 // Keeps the bout in the browser, so that a reload doesn't lose it.
 import json { Json }
 import storage
-import ./rules/bout { Bout, Setup }
+import ./rules/bout { Bout, Setup, replay_restores }
 import ./rules/game { Move }
 
 // Only the moves are kept. They're played again when the page opens, so whatever has happened to
@@ -9,19 +9,21 @@ import ./rules/game { Move }
 data SavedBout { setup: Setup, moves: List<Move> = [] }
 SavedBout is Json
 
+fn SavedBout.of(bout: Bout) -> SavedBout { SavedBout { setup: bout.setup, moves: bout.moves() } }
+
+fn SavedBout.restore(self) -> Bout { Bout.replay(@setup, @moves) }
+
+// What's restored is the bout that was saved: its heap, its players, its game and its turns.
+pub proof fn restores_what_was_saved(bout: Bout) {
+  claim if SavedBout.of(bout).restore() returns again { again == bout }
+
+  replay_restores(bout)
+}
+
 const first_visit = SavedBout { setup: Setup { heap_number: 1, rival: :nipper, starter: :left } }
 
 live saved = storage.slot("bout", first_visit)
 
-pub fn load() -> Bout {
-  var bout = Bout(@saved.value.setup)
-  for move in @saved.value.moves {
-    if not bout.play(move) { break }
-  }
+pub fn load() -> Bout { @saved.value.restore() }
 
-  bout
-}
-
-pub fn save(bout: Bout) {
-  @saved.set(SavedBout { setup: bout.setup, moves: bout.turns.map(turn => turn.move) })
-}
+pub fn save(bout: Bout) { @saved.set(SavedBout.of(bout)) }

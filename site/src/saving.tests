@@ -1,4 +1,4 @@
-import test_tabs { open_tab, wait }
+import test_tabs { becomes_true, css, open_tab, wait }
 import ./playing { log, open_game, play, scores }
 
 with test_tabs
@@ -12,6 +12,60 @@ test "a reload keeps the game, even in the middle of a lift, and Undo still work
   tab.click("Undo")
   tab.reload()
   expect log(tab) == ["Blue snipped the bathtub from the tandem."]
+}
+
+test "a reload keeps the heap, the rival and who moved first" {
+  set_time_limit(120s)
+  (against, starter, heap) = each(
+    ("A friend", "Red", 9999),
+    ("Nipper", "Nipper", 21),
+    ("Mags", "You", 640),
+    ("Old Tom", "Old Tom", 4321),
+  )
+  tab = open_game(against: against, heap: heap, starter: starter)
+  tab.set_reduced_motion(true)
+
+  // The first reload comes before the player has moved, and the others after each of two moves.
+  for _ in 0..3 {
+    expect becomes_true(10s, () => not tab.is_disabled("Hint"))
+    tab.hover(css("h1"))
+    shown = tab.screen()
+    tab.reload()
+    expect tab.screen() == shown and tab.is_visible("Heap {heap}")
+    play(tab, tab.attribute(css(".ring:last-child"), "aria-label") else panic("there's no hook"))
+  }
+
+  expect log(tab).last()?.starts_with(starter) == true
+}
+
+// This is what people's browsers hold today, so don't change it to suit the code.
+const saved_by_first_release = `{"setup":{"heap_number":4321,"rival":"mags","starter":"right"},"moves":[{"snip":{"from":8,"to":2}},{"lift":19},{"lift":11}]}`
+
+test "a game that was saved by the first release still comes back" {
+  tab = open_tab("/")
+  tab.store(:local, "bout", saved_by_first_release)
+  tab.reload()
+  expect tab.is_visible("Heap 4321") and scores(tab) == ["You £11", "Mags £17"]
+  expect log(tab) == [
+    "Mags lifted the oil drum, the delivery bike and the tyre for £17.",
+    "You lifted the bedspring and the handcart for £11.",
+    "Mags snipped the traffic cone from the delivery bike.",
+  ]
+}
+
+test "a saved game on a heap that doesn't exist is ignored" {
+  tab = open_tab("/")
+  tab.store(:local, "bout", saved_by_first_release.replace("4321", each("0", "10000")))
+  tab.reload()
+  expect tab.is_visible("Heap 1") and scores(tab) == ["You £0", "Nipper £0"]
+}
+
+test "the game goes on when there's no room to save it" {
+  tab = open_game()
+  tab.set_storage_full(true)
+  play(tab, "Lift the anchor")
+  play(tab, "Lift the milk churn")
+  expect scores(tab) == ["Blue £12", "Red £5"]
 }
 
 test "a rival who was about to move still does so after a reload" {

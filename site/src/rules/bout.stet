@@ -1,6 +1,6 @@
 // One game from its deal to now: who is playing, and the moves that they've made.
 import ./dealing { HeapNumber, deal, last_heap }
-import ./game { Game, Move }
+import ./game { Game, Move, move_has_one_outcome }
 import ./heap { Side }
 import ./rival { Rival }
 
@@ -60,6 +60,52 @@ pub fn Bout.play(edit self, move: Move) -> Bool {
   if not @game.play(move) { return false }
   @turns.push(turn)
   true
+}
+
+pub fn Bout.moves(self) -> List<Move> { @turns.map(turn => turn.move) }
+
+// Plays the moves from the deal, and stops short of the first that's against the rules.
+pub fn Bout.replay(setup: Setup, moves: [Move]) -> Bout {
+  claim result.setup == setup and moves.starts_with(result.moves())
+  claim if moves.get(result.turns.size) is some(next) { not result.game.allows(next) }
+
+  var bout = Bout(setup)
+  for move in moves {
+    if not bout.play(move) { break }
+  }
+
+  bout
+}
+
+// A bout's setup and moves are all that it takes to bring it back.
+pub proof fn replay_restores(bout: Bout) {
+  claim if Bout.replay(bout.setup, bout.moves()) returns again { again == bout }
+
+  if Bout.replay(bout.setup, bout.moves()) returns again {
+    prove again.turns.size <= bout.turns.size
+    prove every at, turn in again.turns { turn.move == bout.turns[at].move }
+    same_moves_give_same_game(bout, again, again.turns.size)
+    prove again.game == game_at(bout.turns, bout.game, again.turns.size)
+    prove again.turns.size == bout.turns.size
+    prove every at, turn in again.turns { turn == bout.turns[at] }
+  }
+}
+
+proof fn same_moves_give_same_game(a: Bout, b: Bout, count: Int) {
+  require a.setup == b.setup and 0 <= count <= min(a.turns.size, b.turns.size)
+  require every at in 0..count { a.turns[at].move == b.turns[at].move }
+  claim every at in 0..=count { game_at(a.turns, a.game, at) == game_at(b.turns, b.game, at) }
+
+  if count > 0 {
+    same_moves_give_same_game(a, b, count - 1)
+    turn = a.turns[count - 1]
+    move_has_one_outcome(
+      turn.before,
+      turn.move,
+      game_at(a.turns, a.game, count),
+      game_at(b.turns, b.game, count),
+    )
+  }
 }
 
 // The latest turn that a person took, if there is one.

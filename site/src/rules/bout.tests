@@ -43,3 +43,9 @@ test "the last heap is followed by the first" {
   expect against_mags.on_next_heap().heap_number == 2
   expect Setup { ..against_mags, heap_number: 9999 }.on_next_heap().heap_number == 1
 }
+
+test "a replay stops at a move that's against the rules, and doesn't skip it" {
+  moves = after_moves(against_mags, 2).moves()
+  expect Bout.replay(against_mags, moves) == after_moves(against_mags, 2)
+  expect Bout.replay(against_mags, [moves[0], moves[0], moves[1]]) == after_moves(against_mags, 1)
+}

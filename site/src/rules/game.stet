@@ -105,6 +105,12 @@ pub spec fn Game.comes_of(self, before: Game, move: Move) -> Bool {
     }
 }
 
+// comes_of leaves nothing open, so any two games that come of the same move are the same.
+pub proof fn move_has_one_outcome(before: Game, move: Move, a: Game, b: Game) {
+  require a.comes_of(before, move) and b.comes_of(before, move)
+  claim a == b
+}
+
 // Returns false, and changes nothing, if the move is against the rules.
 pub fn Game.play(edit self, move: Move) -> Bool {
   spec before = old self

@@ -221,5 +221,6 @@ pub fn Heap.snip(edit self, hook: Hook) {
 
 pub spec fn Heap.is_snipped_from(self, before: Heap, hook: Hook) -> Bool {
   @pieces == before.pieces
-    and any at, cut in before.hooks { cut == hook and @hooks == before.hooks.without(at) }
+    and before.hooks.find(hook) is some(at)
+    and @hooks == before.hooks.without(at)
 }
