@@ -8,7 +8,12 @@
 //   and in a loop, (tandem 30 kg £35)  →  (bathtub 65 kg £7)  →  (delivery bike 25 kg £25)  →  (tandem)
 import test_tabs { BrowserTab, css, open_blank_tab, wait }
 
-pub fn open_game(against: Str = "A friend", heap: Int = 1, starter: Str? = none, has_touch: Bool = false) -> BrowserTab {
+pub fn open_game(
+  against: Str = "A friend",
+  heap: Int = 1,
+  starter: Str? = none,
+  has_touch: Bool = false,
+) -> BrowserTab {
   tab = open_blank_tab()
   if has_touch { tab.add_touch_screen() }
   tab.visit("/")

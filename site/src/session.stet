@@ -120,6 +120,8 @@ task take_rivals_turn {
 pub action hint() {
   skip if running
 
+  claim before Thought.new(_, rival) { rival.is_strongest() }
+
   if not @takes_input { return }
   @picked = await think(:keeper)
   @hovered = none

@@ -50,6 +50,29 @@ test "a hint picks out a move, and waits for it to be confirmed" {
   expect scores(tab) == ["Blue £0", "Red £38"] and not tab.is_visible("Lift it")
 }
 
+// The three rivals each open this heap in a different way.
+const telling_heap = 35
+
+test "a hint is what Old Tom would play, whoever the opponent is" {
+  tab = open_game(against: each("A friend", "Nipper", "Mags"), heap: telling_heap)
+  tab.click("Hint")
+  expect becomes_true(2s, () => tab.count(css("#confirm")) == 1)
+  expect tab.texts(css(".trace h2")) == ["Lift the bedspring"]
+}
+
+test "the rival who was chosen is the one who plays" {
+  (rival, opening) = each(
+    ("Nipper", "Snip the milk churn from the bedspring"),
+    ("Mags", "Lift the milk churn"),
+    ("Old Tom", "Lift the bedspring"),
+  )
+  tab = open_game(against: rival, heap: telling_heap, starter: rival)
+  expect becomes_true(2s, () => tab.texts(css(".trace h2")) != ["{rival}’s turn"])
+  expect tab.texts(css(".trace h2")) == [opening]
+  wait(4s)
+  expect log(tab).size == 1 and tab.count(opening) == 0
+}
+
 test "a hint that's overtaken by a move is dropped" {
   tab = open_game()
   tab.click("Hint")

@@ -10,7 +10,22 @@ pub table Rival | label: Str | sight: Sight {
   keeper        | "Old Tom"  | Sight { moves: 4, lifts: 4 }
 }
 
-pub fn Rival.next_stronger(self) -> Rival? { Rival.all.get(Int(self) + 1) }
+pub spec fn Rival.is_strongest(self) -> Bool {
+  every other: Rival { other == self or @sees_beyond(other) }
+}
+
+spec fn Rival.sees_beyond(self, other: Rival) -> Bool {
+  @sight.moves > other.sight.moves and @sight.lifts >= other.sight.lifts
+}
+
+// Every rival looks at least at each move that it has, and at each lift that this would leave.
+claim every rival: Rival { rival.sight.moves >= 1 and rival.sight.lifts >= 1 }
+
+pub fn Rival.next_stronger(self) -> Rival? {
+  claim if result is some(next) { next.sees_beyond(self) } else { @is_strongest() }
+
+  Rival.all.get(Int(self) + 1)
+}
 
 // No difference between two hauls comes near this.
 const beyond_any_lead = 1_000_000
