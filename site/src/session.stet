@@ -1,6 +1,6 @@
 // The bout that's being played, the move that's being acted out, and the one that's being traced.
 import ./picture/motion { Show }
-import ./rules/bout { Bout, Setup }
+import ./rules/bout { Bout, Setup, Turn }
 import ./rules/game { Move }
 import ./rules/rival { Rival, Thought }
 import ./saving
@@ -41,6 +41,17 @@ live pointed_at = if @hovered is some(move) and @game.is_in_canal(move) { @hover
 
 // The move that's being traced.
 pub live aim = if @takes_input { @pointed_at else @picked } else { @move_in_hand else @announced }
+
+// What's shown lags behind the bout by just the move that's being acted out.
+tested claim if @move_in_hand is some(move) {
+  @bout.turns == @turns + [Turn { before: @game, move }]
+} else {
+  @game == @bout.game and @turns == @bout.turns
+}
+
+// A plan never outlasts its turn, or passes from one player to the other.
+tested claim @picked is none or @takes_input
+tested claim if @announced is some(move) { @rival_to_move is not none and @game.allows(move) }
 
 pub fn toggle_safe_waits() { @marks_safe_waits = not @marks_safe_waits }
 
