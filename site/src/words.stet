@@ -1,10 +1,11 @@
 // The page's sentences about a game.
-import ./rules/advice { best_lift, offers_a_prize, safe_waits, uncovered_by }
+import ./rules/advice { best_lift, lightened_by, offers_a_prize, safe_waits, uncovered_by }
 import ./rules/bout { Setup, Turn }
 import ./rules/game { Game, Move }
 import ./rules/heap { Heap, Side }
 import ./rules/rival { Rival }
 import ./rules/scrap { crane_limit, pounds }
+import ./rules/tangle { Hook }
 
 pub fn player(rival: Rival?, side: Side) -> Text {
   if rival is some(opponent) {
@@ -57,14 +58,16 @@ pub fn outcome(setup: Setup, game: Game) -> Text {
 
 // Why the crane won't lift a piece, if it won't.
 pub fn refusal(heap: Heap, id: Int) -> Text? {
+  claim (result is none) == heap.can_lift(id)
+
   match try heap.obstacle(id) {
     :gone => "It has already been lifted."
     :not_iron => {
-      holders = heap.hooks.filter(hook => hook.to == id).map(hook => hook.from)
-      if holders.is_empty() {
+      if heap.is_stranded(id) {
         return "It isn’t iron and hangs from nothing, so it stays in the mud."
       }
 
+      holders = heap.hooks.filter(hook => hook.to == id).map(hook => hook.from)
       "It isn’t iron, so it only comes up on a hook. It hangs from {pieces(heap, holders)}."
     }
     :buried => "It’s buried under {pieces(heap, heap.lying_over(id))}."
@@ -106,7 +109,7 @@ pub fn forecast(setup: Setup, game: Game, move: Move) -> List<Remark> {
   next = game.after(move)
   effects = match move {
     :lift(_) => effects_of_lift(game, move)
-    :snip(hook) => effects_of_snip(game.heap, next.heap, hook.to)
+    :snip(hook) => effects_of_snip(game, hook)
   }
 
   effects.map(text => Remark { text }) + [reply(setup, next, is_a_wait: move is :snip(_))]
@@ -117,17 +120,11 @@ fn effects_of_lift(game: Game, lift: Move) -> List<Text> {
   if uncovered.is_empty() { [] } else { ["Uncovers {pieces(game.heap, uncovered)}."] }
 }
 
-fn effects_of_snip(before: Heap, after: Heap, cut_off: Int) -> List<Text> {
-  var effects = List<Text>()
-  for id in before.ids().filter(id => before.can_grip(id)) {
-    (was, now) = (before.weight(before.load(id)), after.weight(after.load(id)))
-    if now != was {
-      effects.push("Lightens {piece(before, id)}’s load from {was} to {now} kg.")
-    }
-  }
-
-  if not after.pieces[cut_off].kind.is_iron and after.hooks.all(hook => hook.to != cut_off) {
-    effects.push("Leaves {piece(before, cut_off)} in the mud for good.")
+fn effects_of_snip(game: Game, hook: Hook) -> List<Text> {
+  var effects = lightened_by(game, hook)
+    .map(load => "Lightens {piece(game.heap, load.id)}’s load from {load.was} to {load.now} kg.")
+  if game.after(:snip(hook)).heap.is_stranded(hook.to) {
+    effects.push("Leaves {piece(game.heap, hook.to)} in the mud for good.")
   }
 
   effects

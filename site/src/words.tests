@@ -1,4 +1,5 @@
-import ./rules/samples { game_of, heap_of, snip }
+import ./rules/dealing { HeapNumber, deal }
+import ./rules/samples { Jumble, game_of, heap_of, snip }
 import ./rules/scrap { Kind }
 
 const against_mags = Setup { heap_number: 1, rival: :mags, starter: :left }
@@ -60,4 +61,74 @@ test "treasure isn't called lost while another hook still holds it" {
   game = game_of([(:cup, 0), (:pram, 2), (:anchor, 4)], hooks: [(1, 0), (2, 0)])
   expect forecast(two_people, game, snip(1, 0)).map(remark => remark.text)
     == ["Lightens the pram’s load from 25 to 20 kg.", "Red could then lift the anchor for £52."]
+}
+
+fn names(heap: Heap, ids: [Int]) -> Text {
+  var text = ""
+  for at, id in ids {
+    if at > 0 {
+      text.add(if at == ids.size - 1 { " and " } else { ", " })
+    }
+
+    text.add("the {heap.pieces[id].kind.label}")
+  }
+
+  text
+}
+
+// What a forecast should say. This makes the move and each lift that could follow, and looks.
+fn hindsight(game: Game, move: Move) -> List<Text> {
+  var next = copy game, lines = List<Text>()
+  expect next.play(move)
+  (was, now) = (game.heap, next.heap)
+  uncovered = was.ids().filter(id => now.is_exposed(id) and not was.is_exposed(id))
+  if not uncovered.is_empty() { lines.push("Uncovers {names(was, uncovered)}.") }
+  if move is :snip(hook) {
+    for id in was.ids().filter(id => was.can_grip(id) and was.load(id).size != now.load(id).size) {
+      (from, to) = (was.weight(was.load(id)), now.weight(now.load(id)))
+      lines.push("Lightens {names(was, [id])}’s load from {from} to {to} kg.")
+    }
+
+    if not now.pieces[hook.to].kind.is_iron and was.hooks.count(it => it.to == hook.to) == 1 {
+      lines.push("Leaves {names(was, [hook.to])} in the mud for good.")
+    }
+  }
+
+  other = if game.turn == :left { "Red" } else { "Blue" }
+  opening = if move is :snip(_) { "A safe wait. " } else { "" }
+  var ending = "{opening}{other} would have no prize to lift.", best = 19
+  for id in now.ids() {
+    var last = copy next
+    if not last.play(:lift(id)) { continue }
+    earned = last.heap.haul(next.turn) - now.haul(next.turn)
+    if earned > best {
+      ending = "{other} could then lift {names(was, [id])} for £{earned}."
+      best = earned
+    }
+  }
+
+  lines + [if next.is_over() { "Ends the game." } else { ending }]
+}
+
+fn expect_true_forecasts(take game: Game, picks: [u8]) {
+  for pick in picks {
+    moves = game.moves()
+    if moves.is_empty() { return }
+    for move in moves {
+      expect forecast(two_people, game, move).map(remark => remark.text) == hindsight(game, move)
+    }
+
+    expect game.play(moves[Int(pick) % moves.size])
+  }
+}
+
+test "a forecast is what making the move shows, all through a game" (
+  number: HeapNumber,
+  picks: [u8; 37],
+) {
+  expect_true_forecasts(Game { heap: deal(number), turn: :left }, picks)
+}
+
+test "that holds on odd heaps too" (jumble: Jumble, picks: [u8; 14]) {
+  expect_true_forecasts(jumble.game(), picks)
 }

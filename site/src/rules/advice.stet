@@ -1,7 +1,8 @@
 // Looks one move ahead, to see what a lift or a snip would leave for the other player.
 import ./game { Game, Move }
+import ./heap { Heap, fewer_hooks_weigh_less }
 import ./scrap { prize_value }
-import ./tangle { has_no_repeats }
+import ./tangle { Hook, has_no_repeats }
 
 // The most valuable lift that the player to move can make.
 pub fn best_lift(game: Game) -> Move? {
@@ -54,4 +55,39 @@ pub fn uncovered_by(game: Game, move: Move) -> List<Int> {
 
   next = game.after(move)
   game.heap.ids().filter(id => next.heap.is_exposed(id) and not game.heap.is_exposed(id))
+}
+
+// A piece's load weighs `was` before a snip, and `now` after it.
+pub data Lightening { id: Int, was: Int, now: Int }
+
+spec fn Lightening.is_between(self, before: Heap, after: Heap) -> Bool {
+  before.can_grip(@id)
+    and @was == before.weight(before.load(@id))
+    and @now == after.weight(after.load(@id))
+    and @now != @was
+}
+
+// How a snip would change the loads of the pieces that the magnet can get hold of.
+pub fn lightened_by(game: Game, hook: Hook) -> List<Lightening> {
+  claim every change: Lightening {
+    result.has(change) == change.is_between(game.heap, game.after(:snip(hook)).heap)
+  }
+
+  // A snip never makes a load heavier.
+  claim every change in result { change.now < change.was }
+
+  (before, after) = (game.heap, game.after(:snip(hook)).heap)
+  var found = List<Lightening>()
+  for id in 0..before.pieces.size {
+    invariant every change: Lightening {
+      found.has(change) == (change.id < id and change.is_between(before, after))
+    }
+
+    if not before.can_grip(id) { continue }
+    (was, now) = (before.weight(before.load(id)), after.weight(after.load(id)))
+    proof fewer_hooks_weigh_less(before, after, id)
+    if now != was { found.push(Lightening { id, was, now }) }
+  }
+
+  found
 }

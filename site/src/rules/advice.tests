@@ -31,3 +31,10 @@ test "a lift uncovers what was under any part of its load, unless something else
   expect uncovered_by(game, :lift(3)) == [0, 2]
   expect uncovered_by(game, snip(3, 5)).is_empty()
 }
+
+test "a load that's worth just £20 is a prize, and one that's worth £19 isn't" {
+  expect offers_a_prize(game_of([(:bicycle, 0)]))
+  expect not offers_a_prize(game_of([(:anchor, 0), (:churn, 2), (:oil_drum, 4)], hooks: [
+    (0, 1), (1, 2),
+  ]))
+}

@@ -159,6 +159,12 @@ pub proof fn every_game_ends(games: [Game], moves: [Move]) {
   if moves.size > 0 { every_game_ends(games[1..], moves[1..]) }
 }
 
+// What's said to be left in the mud for good does stay there.
+pub proof fn stranded_piece_stays(before: Game, move: Move, after: Game, id: Int) {
+  require after.comes_of(before, move) and before.heap.is_stranded(id)
+  claim after.heap.is_stranded(id)
+}
+
 // Whose haul is worth more. At the end, that's the winner.
 pub fn Game.leader(self) -> Side? {
   claim every side: Side {

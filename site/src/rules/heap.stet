@@ -1,6 +1,6 @@
 // The heap of scrap: what's exposed, what hangs from what, and what the crane will lift.
 import ./scrap { Kind, crane_limit }
-import ./tangle { Hook, has_no_repeats, is_all_that_hangs, reachable }
+import ./tangle { Hook, fewer_hooks_reach_less, has_no_repeats, is_all_that_hangs, reachable }
 
 // A player is known by the bank that their skip stands on.
 pub type Side = left | right
@@ -98,6 +98,14 @@ pub fn Heap.can_grip(self, id: Int) -> Bool {
   @holds(id) and @pieces[id].kind.is_iron and @is_exposed(id)
 }
 
+// Whether the piece is in the canal with no way out: the magnet won't hold it, and no hook does.
+pub fn Heap.is_stranded(self, id: Int) -> Bool {
+  claim result
+    == (@holds(id) and not @pieces[id].kind.is_iron and every hook in @hooks { hook.to != id })
+
+  @holds(id) and not @pieces[id].kind.is_iron and @hooks.all(hook => hook.to != id)
+}
+
 // The piece, and then everything that hangs from it.
 pub fn Heap.load(self, id: Int) -> List<Int> {
   require @holds(id)
@@ -112,6 +120,25 @@ pub fn Heap.weight(self, ids: [Int]) -> Int {
   require ids.all(id => 0 <= id < @pieces.size)
 
   ids.sum(id => @pieces[id].kind.weight)
+}
+
+pub proof fn fewer_hooks_weigh_less(heap: Heap, cut: Heap, id: Int) {
+  require heap.holds(id) and cut.pieces == heap.pieces
+  require every hook in cut.hooks { heap.hooks.has(hook) }
+  claim cut.weight(cut.load(id)) <= heap.weight(heap.load(id))
+
+  fewer_hooks_reach_less(heap.hooks, heap.load(id), cut.hooks, cut.load(id), id)
+  part_weighs_less(heap.pieces, cut.load(id), heap.load(id))
+}
+
+proof fn part_weighs_less(pieces: [Piece], part: [Int], whole: [Int]) {
+  require every id in whole { 0 <= id < pieces.size }
+  require has_no_repeats(part) and every id in part { whole.has(id) }
+  claim part.sum(id => pieces[id].kind.weight) <= whole.sum(id => pieces[id].kind.weight)
+
+  if part.last() is some(last) and whole.find(last) is some(at) {
+    part_weighs_less(pieces, part[..part.size - 1], whole.without(at))
+  }
 }
 
 pub fn Heap.value(self, ids: [Int]) -> Int {

@@ -49,3 +49,16 @@ pub proof fn whole_chain_comes_up(hooks: [Hook], chain: [Int]) {
   require every at in 1..chain.size { hooks.has(Hook { from: chain[at - 1], to: chain[at] }) }
   claim every at in 0..chain.size { reachable(hooks, chain[0]).has(chain[at]) }
 }
+
+// Taking hooks away never adds a piece to a load.
+pub proof fn fewer_hooks_reach_less(
+  hooks: [Hook],
+  load: [Int],
+  fewer: [Hook],
+  part: [Int],
+  start: Int,
+) {
+  require every hook in fewer { hooks.has(hook) }
+  require is_all_that_hangs(hooks, start, load) and is_all_that_hangs(fewer, start, part)
+  claim every at in 0..part.size { load.has(part[at]) }
+}
