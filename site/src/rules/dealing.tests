@@ -52,6 +52,7 @@ test "every heap fits the canal, has a loop, and has nothing that's out of reach
     expect heap.pieces.all(piece => piece.column + piece.kind.width <= 14)
     expect heap.hooks.any(hook => reachable(heap.hooks, hook.to).has(hook.from))
     expect heap.hooks.all(hook => hook.from != hook.to and heap.pieces[hook.from].kind.is_iron)
+    expect heap.has_only_iron_on_top()
     for id, rest in rests(heap.pieces) {
       expect rest.level < 5
       if heap.pieces[id].kind.is_iron { continue }

@@ -159,6 +159,20 @@ pub proof fn every_game_ends(games: [Game], moves: [Move]) {
   if moves.size > 0 { every_game_ends(games[1..], moves[1..]) }
 }
 
+// If only iron lies on top, that stays so, and the game isn't over until all the iron has come up.
+pub proof fn all_iron_comes_up(before: Game, move: Move, after: Game) {
+  require after.comes_of(before, move) and before.heap.has_only_iron_on_top()
+  claim after.heap.has_only_iron_on_top()
+  claim if after.is_over() {
+    every piece in after.heap.pieces { piece.taken_by is not none or not piece.kind.is_iron }
+  }
+
+  if after.heap.pieces.find_last_where(piece => piece.taken_by is none and piece.kind.is_iron)
+      is some(top) {
+    prove after.heap.can_grip(top)
+  }
+}
+
 // What's said to be left in the mud for good does stay there.
 pub proof fn stranded_piece_stays(before: Game, move: Move, after: Game, id: Int) {
   require after.comes_of(before, move) and before.heap.is_stranded(id)

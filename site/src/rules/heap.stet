@@ -27,7 +27,9 @@ pub fn Piece.shares_a_column(self, other: Piece) -> Bool {
   @column < other.column + other.kind.width and other.column < @column + @kind.width
 }
 
-spec fn Piece.lies_across(self, column: Int) -> Bool { @column <= column < @column + @kind.width }
+pub spec fn Piece.lies_across(self, column: Int) -> Bool {
+  @column <= column < @column + @kind.width
+}
 
 // Why the crane won't lift a piece.
 pub type Obstacle = gone | not_iron | buried | too_heavy
@@ -96,6 +98,16 @@ pub fn Heap.can_grip(self, id: Int) -> Bool {
   claim result == (@is_exposed(id) and @pieces[id].kind.is_iron)
 
   @holds(id) and @pieces[id].kind.is_iron and @is_exposed(id)
+}
+
+// Nothing that the magnet can't lift lies over anything. Every dealt heap is like this.
+pub fn Heap.has_only_iron_on_top(self) -> Bool {
+  claim result == every upper in 0..@pieces.size {
+    @pieces[upper].kind.is_iron or every lower in 0..upper { not @lies_over(upper, lower) }
+  }
+
+  ids = @ids()
+  ids.all(upper => @pieces[upper].kind.is_iron or ids.all(lower => not @lies_over(upper, lower)))
 }
 
 // Whether the piece is in the canal with no way out: the magnet won't hold it, and no hook does.

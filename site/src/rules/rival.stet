@@ -30,6 +30,29 @@ pub fn Rival.next_stronger(self) -> Rival? {
 // No difference between two hauls comes near this.
 const beyond_any_lead = 1_000_000
 
+// Whether a move is sure to gain its player at least `lead` more than the other, as far as can be
+// seen. This looks at every line of play.
+spec fn secures(game: Game, move: Move, sight: Sight, lead: Int) -> Bool {
+  require sight.moves + sight.lifts > 0
+  decreases (sight.moves + sight.lifts, 0)
+
+  not can_count_on(game.after(move), sight.one_turn_on(), game.gain(move) - lead + 1)
+}
+
+spec fn can_count_on(game: Game, sight: Sight, lead: Int) -> Bool {
+  require sight.moves + sight.lifts >= 0
+  decreases (sight.moves + sight.lifts, 1)
+
+  if sight.moves + sight.lifts == 0 or game.is_over() { return lead <= 0 }
+
+  // Past its `moves`, a rival takes any hook as a chance to wait, and to gain and lose nothing
+  // more.
+  if sight.moves == 0 and not game.heap.hooks.is_empty() and lead <= 0 { return true }
+  lead <= -beyond_any_lead or any move: Move {
+    game.allows(move) and (sight.moves > 0 or move is :lift(_)) and secures(game, move, sight, lead)
+  }
+}
+
 // A choice of move that's made a little at a time, so that the page can go on drawing.
 pub type Thought {
   pub readonly game: Game,
@@ -46,6 +69,14 @@ pub type Thought {
 
   // The move is always within the rules, and there always is one until the game is over.
   claim if @best is some(move) { @game.allows(move) } else { @game.is_over() }
+
+  // The best move so far secures its lead, and none that's been tried secures more.
+  claim @best_lead >= -beyond_any_lead
+  claim @best_lead == -beyond_any_lead
+    or (@best is some(move) and secures(@game, move, @sight, @best_lead))
+  claim every move in @moves[..@tried] {
+    every lead in @best_lead + 1..=beyond_any_lead { not secures(@game, move, @sight, lead) }
+  }
 
 pub fn Thought.new(game: Game, rival: Rival) -> Thought {
   claim result.game == game and result.sight == rival.sight and result.tried == 0
@@ -78,10 +109,22 @@ pub fn Thought.try_next(edit self) {
   }
 }
 
+// Once a rival has finished thinking, no lift or snip secures more than the move that it picked.
+pub proof fn picks_the_best(thought: Thought, other: Move, lead: Int) {
+  require thought.is_done() and thought.game.allows(other)
+  require -beyond_any_lead < lead <= beyond_any_lead
+  require secures(thought.game, other, thought.sight, lead)
+  claim thought.best is some(best)
+    and thought.best_lead >= lead
+    and secures(thought.game, best, thought.sight, thought.best_lead)
+}
+
 // How much more than the other player the one who makes this move can count on gaining. This is an
 // alpha-beta search, so an answer that isn't between `floor` and `ceiling` is only a bound.
 fn lead_after(game: Game, move: Move, sight: Sight, floor: Int, ceiling: Int) -> Int {
   proved require sight.moves + sight.lifts > 0
+  claim every lead in floor + 1..=result { secures(game, move, sight, lead) }
+  claim every lead in result + 1..=ceiling { not secures(game, move, sight, lead) }
   decreases (sight.moves + sight.lifts, 0)
 
   gain = game.gain(move)
@@ -90,6 +133,8 @@ fn lead_after(game: Game, move: Move, sight: Sight, floor: Int, ceiling: Int) ->
 
 fn best_lead(game: Game, sight: Sight, floor: Int, ceiling: Int) -> Int {
   proved require sight.moves + sight.lifts >= 0
+  claim every lead in floor + 1..=result { can_count_on(game, sight, lead) }
+  claim every lead in result + 1..=ceiling { not can_count_on(game, sight, lead) }
   decreases (sight.moves + sight.lifts, 1)
 
   if sight.moves + sight.lifts == 0 or game.is_over() { return 0 }
@@ -97,7 +142,14 @@ fn best_lead(game: Game, sight: Sight, floor: Int, ceiling: Int) -> Int {
   // Where snips are no longer tried one by one, any hook stands for the chance to wait.
   can_wait = sight.moves == 0 and not game.heap.hooks.is_empty()
   var best = if can_wait { 0 } else { -beyond_any_lead }
-  for move in in_order_of_liking(game, if sight.moves > 0 { game.moves() } else { game.lifts() }) {
+  moves = in_order_of_liking(game, if sight.moves > 0 { game.moves() } else { game.lifts() })
+  for at, move in moves {
+    invariant best >= -beyond_any_lead and (not can_wait or best >= 0)
+    invariant every lead in floor + 1..=best { can_count_on(game, sight, lead) }
+    invariant every tried in moves[..at] {
+      every lead in best + 1..=ceiling { not secures(game, tried, sight, lead) }
+    }
+
     if best >= ceiling { break }
     best = max(best, lead_after(game, move, sight, max(floor, best), ceiling))
   }
@@ -106,6 +158,9 @@ fn best_lead(game: Game, sight: Sight, floor: Int, ceiling: Int) -> Int {
 }
 
 fn Sight.one_turn_on(self) -> Sight {
+  claim result.moves + result.lifts == @moves + @lifts - 1
+  claim result.moves == if @moves > 0 { @moves - 1 } else { @moves }
+
   if @moves > 0 { Sight { ..self, moves: @moves - 1 } } else { Sight { ..self, lifts: @lifts - 1 } }
 }
 
