@@ -29,13 +29,14 @@ pub fn targets(heap: Heap) -> List<Target> {
   found
 }
 
-// The nearest target in a direction, such as (0, -1) for up. One that's straight ahead is favored.
+// The nearest target in a direction, such as (0, -1) for up. One that's more ahead than aside comes
+// first. The arrow that points at a target then always gets nearer to it, so none is out of reach.
 pub fn next_toward(all: [Target], from: Point, direction: Point) -> Target? {
-  ahead = all.filter(target => along(target.middle - from, direction) > 8.0)
   sideways = point(direction.y, -direction.x)
-  ahead.min_by(target => {
+  all.filter(target => along(target.middle - from, direction) > 0.0).min_by(target => {
     way = target.middle - from
-    along(way, direction) + 2.0 * along(way, sideways).abs()
+    (ahead, aside) = (along(way, direction), along(way, sideways).abs())
+    (aside > ahead, ahead + aside)
   })
 }
 
