@@ -88,8 +88,13 @@ live all_targets = targets(session.game.heap)
 // The trace only ever names a piece or a hook that's in the picture.
 tested claim if session.aim is some(move) { @all_targets.any(target => target.move == move) }
 
-// Where the focus last was. The arrow keys go on from there, even once that piece has gone.
-var cursor = point(width / 2.0, 0.0)
+var last_focused: Target? = none
+
+// The arrow keys go on from wherever that has settled, or from where it was if it has gone.
+live cursor = match @last_focused {
+  some(last) => (@all_targets.first_where(target => target.move == last.move) else last).middle
+  none => point(width / 2.0, 0.0)
+}
 
 pub fn steer(event: KeyEvent) {
   if event.alt or event.ctrl or event.meta { return }
@@ -133,7 +138,7 @@ view TargetButton(target: Target) {
     on.pointermove={if not event.touch { session.hover(target.move) }}
     on.pointerleave={session.unhover(target.move)}
     on.focus={
-      @cursor = target.middle
+      @last_focused = target
       session.hover(target.move)
     }
     on.blur={session.unhover(target.move)}

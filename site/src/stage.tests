@@ -107,3 +107,13 @@ test "the whole heap fits a phone" {
   expect not tab.overflows_horizontally(css("html"))
   expect tab.bounding_boxes(css(".target")).all(box => box.x >= 0.0 and box.x + box.width <= 390.0)
 }
+
+test "the arrow keys go on from where the focused piece is now, once it has fallen" {
+  tab = open_game(heap: 52)
+  tab.focus("Lift the garden gate")
+  tab.press("enter")
+  tab.focus("Lift the anchor")
+  wait(3200ms)
+  tab.press("down")
+  expect tab.is_focused("Lift the tandem")
+}
