@@ -1,8 +1,9 @@
-import test_tabs { BrowserTab, css }
+import test_tabs { BrowserTab, css, open_tab }
 import ./playing { log, open_game, play, scores }
+import ./rules/bout { Bout, Setup }
 import ./rules/dealing { deal }
 import ./rules/game { Game }
-import ./rules/rival { Thought }
+import ./rules/rival { Rival, Thought }
 
 with test_tabs
 
@@ -68,4 +69,40 @@ test "a player who loses is offered the next heap, but no stronger rival" {
   expect tab.texts(css(".ending button")) == ["Replay, Nipper first", "Next heap"]
   tab.click("Next heap")
   expect tab.is_visible("Heap 2") and scores(tab) == ["You £0", "Nipper £0"]
+}
+
+// Opens a saved game that the right bank began, and in which both always took the first move
+// listed.
+fn open_finished(heap_number: Int, rival: Rival?) -> BrowserTab {
+  var bout = Bout(Setup { heap_number, rival, starter: :right })
+  while bout.game.moves().first() is some(move) { expect bout.play(move) }
+  moves = bout.moves().map(move => match move {
+    :lift(id) => "\{\"lift\":{id}}"
+    :snip(hook) => "\{\"snip\":\{\"from\":{hook.from},\"to\":{hook.to}}}"
+  })
+
+  opponent = if rival is some(it) { "\"{it.name}\"" } else { "null" }
+  setup = "\{\"heap_number\":{heap_number},\"rival\":{opponent},\"starter\":\"right\"}"
+  tab = open_tab("/")
+  tab.store(:local, "bout", "\{\"setup\":{setup},\"moves\":[{moves.join(",")}]}")
+  tab.reload()
+  tab
+}
+
+fn card(tab: BrowserTab) -> Text { tab.texts(css(".ending h2, .ending button")).join(" | ") }
+
+test "a stronger rival is offered only after a win, and only if there is one" {
+  expect card(open_finished(5, :mags))
+    == "You win by £96 | Replay, You first | Next heap | Take on Old Tom"
+  expect card(open_finished(5, :keeper)) == "You win by £96 | Replay, You first | Next heap"
+  expect card(open_finished(5, none)) == "Blue wins by £96 | Replay, Blue first | Next heap"
+  expect card(open_finished(61, :mags)) == "It’s a draw | Replay, You first | Next heap"
+}
+
+test "at the end it's nobody's turn, and the next heap keeps the players and who starts" {
+  tab = open_finished(9999, none)
+  expect tab.texts(css(".trace h2")) == ["Fished out"] and tab.count(css(".to-move")) == 0
+  expect scores(tab) == ["Blue £149", "Red £181"] and tab.is_disabled("Hint")
+  tab.click("Next heap")
+  expect tab.is_visible("Heap 1") and tab.texts(css(".to-move")) == ["Red £0"]
 }

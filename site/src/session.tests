@@ -1,5 +1,5 @@
 import test_tabs { becomes_true, css, open_tab, wait }
-import ./playing { log, open_game, play, scores }
+import ./playing { log, open_game, play, remarks, scores }
 
 with test_tabs
 
@@ -78,6 +78,29 @@ test "a hint that's overtaken by a move is dropped" {
   tab.click("Hint")
   play(tab, "Lift the anchor")
   expect tab.texts(css(".trace h2")) == ["Red’s turn"]
+}
+
+test "a hint that's overtaken by Undo is dropped too" {
+  tab = open_game()
+  play(tab, "Snip the bathtub from the tandem")
+  tab.click("Hint")
+  tab.click("Undo")
+  wait(2s)
+  tab.hover(css("h1"))
+  expect tab.texts(css(".trace h2")) == ["Blue’s turn"] and log(tab).is_empty()
+}
+
+test "the keys for Hint and Undo don't disturb a rival's opening move" {
+  tab = open_game(against: "Nipper", starter: "Nipper")
+  expect becomes_true(2s, () => tab.texts(css(".trace h2")) == ["Lift the milk churn"])
+  tab.press("h")
+  tab.press("u")
+  wait(500ms)
+  expect tab.texts(css(".trace h2")) == ["Lift the milk churn"] and tab.count(css("#confirm")) == 0
+  expect remarks(tab)
+    == ["Uncovers the handcart and the tandem.", "You would have no prize to lift."]
+  wait(4s)
+  expect scores(tab) == ["You £0", "Nipper £17"]
 }
 
 test "Undo takes back the player's move at any point in the rival's reply" {

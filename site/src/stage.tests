@@ -102,6 +102,17 @@ test "a tapped move can be confirmed by its button, unless the crane would refus
   expect scores(tab)[0] == "You £12"
 }
 
+test "a tap on the sky puts a tapped move down, so that the next tap only traces it again" {
+  tab = open_on_phone()
+  tab.tap("Lift the anchor")
+  sky = tab.bounding_box(css("#scene"))
+  tab.finger_down(css("#scene"), sky.width / 2.0, sky.height / 5.0)
+  tab.finger_up()
+  expect tab.texts(css(".trace h2")) == ["Your turn"]
+  tab.tap("Lift the anchor")
+  expect tab.is_visible("Lift it") and tab.is_disabled("Undo")
+}
+
 test "the whole heap fits a phone" {
   tab = open_on_phone()
   expect not tab.overflows_horizontally(css("html"))

@@ -37,6 +37,8 @@ fn hitch(pose: Pose, other_end: Point) -> Point {
 
 // Bows each chain as little as it takes to keep its ring clear of the tags and the other rings.
 pub fn bows(heap: Heap, poses: [Pose]) -> Map<Hook, Point> {
+  claim every hook: Hook { result.has(hook) == heap.hooks.has(hook) }
+
   var taken = List<Point>(), found = Map<Hook, Point>()
   for id, pose in poses {
     if not heap.holds(id) { continue }

@@ -35,6 +35,10 @@ pub fn traced(take scene: Scene, game: Game, move: Move) -> Scene {
 }
 
 pub fn with_safe_marks(take scene: Scene, game: Game) -> Scene {
+  claim every chain in result.chains {
+    chain.mark == if safe_waits(game).has(:snip(chain.hook)) { :safe } else { :unsafe }
+  }
+
   safe = safe_waits(game)
   for edit chain in scene.chains {
     chain.mark = if safe.has(:snip(chain.hook)) { :safe } else { :unsafe }

@@ -1,4 +1,4 @@
-import ../rules/samples { game_of, snip }
+import ../rules/samples { Jumble, game_of, snip }
 import ./scene { still }
 
 // The pram lies on the racing bike, and is hooked to the cone. The safe is hooked to the anchor.
@@ -43,4 +43,21 @@ test "a tag gives a piece's own value and weight, and is pale only on exposed ir
   tags = still(sample()).sprites.map(sprite => sprite.tag())
   expect tags[..3].map(tag => "{tag.value} {tag.weight}") == ["−£5 10kg", "£30 10kg", "£6 20kg"]
   expect tags.map(tag => tag.is_pale) == [false, false, true, true, true]
+}
+
+test "what glows is what the move would take, and then the most that the reply could take" (
+  jumble: Jumble,
+) {
+  game = jumble.game()
+  for move in game.moves() {
+    next = game.after(move)
+    scene = traced(still(game), game, move)
+    glowing = game.heap.ids().map(id => scene.sprites[id].glow)
+    taken = game.heap.ids().filter(id => not next.heap.holds(id))
+    expect game.heap.ids().filter(id => glowing[id] == good) == taken
+    expect scene.crane.reading == game.heap.weight(taken)
+    amber = game.heap.ids().filter(id => glowing[id] == risky)
+    best = next.lifts().map(lift => next.gain(lift)).max() else 0
+    expect if best >= 20 { game.heap.value(amber) == best } else { amber.is_empty() }
+  }
 }
