@@ -82,12 +82,9 @@ pub proof fn replay_restores(bout: Bout) {
   claim if Bout.replay(bout.setup, bout.moves()) returns again { again == bout }
 
   if Bout.replay(bout.setup, bout.moves()) returns again {
-    prove again.turns.size <= bout.turns.size
-    prove every at, turn in again.turns { turn.move == bout.turns[at].move }
     same_moves_give_same_game(bout, again, again.turns.size)
     prove again.game == game_at(bout.turns, bout.game, again.turns.size)
     prove again.turns.size == bout.turns.size
-    prove every at, turn in again.turns { turn == bout.turns[at] }
   }
 }
 

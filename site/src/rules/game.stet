@@ -77,8 +77,6 @@ pub fn Game.moves(self) -> List<Move> {
   // Nobody is ever stuck.
   claim result.is_empty() == @is_over()
 
-  prove @is_over() or @heap.hooks.is_empty() or @snips().has(:snip(@heap.hooks[0]))
-
   @lifts() + @snips()
 }
 

@@ -145,6 +145,8 @@ fn best_lead(game: Game, sight: Sight, floor: Int, ceiling: Int) -> Int {
   moves = in_order_of_liking(game, if sight.moves > 0 { game.moves() } else { game.lifts() })
   for at, move in moves {
     invariant best >= -beyond_any_lead and (not can_wait or best >= 0)
+
+    // `best` can be counted on, and no move that's been tried does better.
     invariant every lead in floor + 1..=best { can_count_on(game, sight, lead) }
     invariant every tried in moves[..at] {
       every lead in best + 1..=ceiling { not secures(game, tried, sight, lead) }
