@@ -21,6 +21,10 @@ Nothing that a move took away is traced once that move has been acted out. If yo
 it, the panel shows whose turn it is and how things stand. If you point at something that stays,
 during your own move or the rival's, it's traced when a person's turn begins.
 
+**Undo** takes back your latest move, and the rival's reply to it.
+
+Every heap number keeps its heap for good, since people save and share the numbers.
+
 The game is kept across a reload. Two tabs play separately, and the one that moved last is kept.
 
 ## The rules
@@ -42,30 +46,70 @@ The brief left these open, so they were decided here.
 
 ## What's proved
 
-These hold for every heap, in any call that returns. The claims are in site/src/rules.
+These hold for every heap, in any call that returns. It isn't proved that no call panics. Most of
+the claims are in site/src/rules.
+
+**The game**
 
 - A load has everything that's reachable through hooks, nothing else, and nothing twice.
-- A piece can be lifted just when it's iron, it's exposed, and its load is within the limit.
+- A piece can be lifted just when it's iron, it's exposed, and its load is within the limit. If it
+  can't, the reason is the first true one of: it has gone, it isn't iron, it's buried, it's too heavy.
 - A lift takes exactly its load out of the canal, and adds that load's value to the lifter's haul.
-  A snip removes that one hook and nothing else.
+  It leaves just the hooks whose ends both stay. A snip removes that one hook and nothing else.
 - No move brings up more than the limit, takes anything from a skip, or changes the other player's
   haul. A refused move changes nothing, and any other passes the turn.
-- Until the game is over, the player to move has a move. The leader is whoever's haul is worth more.
-- The safe waits are exactly the snips that leave no prize, and no lift is worth more than the one
-  that's picked as best.
-- A rival's search only picks a move that's allowed, and has one until the game is over.
+- Until the game is over, the player to move has a move. Every game ends, within a move for each
+  piece and each hook. If only iron lay on top of other things, none is left in the canal by then.
+- A skip lists what its player took, and adds up to their haul. The leader is whoever's is worth more.
+
+**The trace.** These are the facts that it's made from. Putting them into words and lighting up a
+load are only tested.
+
+- The game that the trace and the rivals foresee for a move is the one that making it leaves.
+- A lift uncovers just the pieces that had nothing but its load over them, and a snip uncovers none.
+- The loads that a snip is said to lighten are just those of exposed iron whose weight it changes,
+  and none gets heavier. A piece that isn't iron and hangs from nothing stays in the mud for good.
+- The safe waits are exactly the snips that leave no prize, and just their rings are marked safe. No
+  lift is worth more than the one that's picked as best.
+- Each piece and hook in the canal has a place to point at, and nothing else has. A piece is stacked
+  at a higher level than any that it buries. Where those are drawn is only tested.
+
+**Undo and saving**
+
+- A bout's game is always its deal with its turns played on it, and each of them was allowed.
+- Undo goes back to just before a person's latest move, and so takes back at most that and the
+  rival's reply. If no person has moved, it changes nothing.
+- The setup and the moves that are saved rebuild the very same bout, and any other list of moves is
+  played up to the first that's against the rules. The trip through the browser's storage, and that
+  the page saves after each change, are only tested.
+
+**The rivals**
+
+- A rival weighs up every lift and snip that's allowed, and has one to play until the game is over.
+- Each step of its thinking ends, and leaves one move fewer to try. How long that takes isn't proved.
+- When it has finished, no move is sure of a greater lead than the one that it picked, as far ahead
+  as it looks. On the last turns that it looks at, it tries only lifts, and takes any hook as a
+  chance to wait. Leads beyond £1,000,000 aren't told apart.
+- Hint never asks any rival but the one that looks furthest. This rests on Stet's experimental model
+  of a page. That the page shows the answer, and that the chosen rival is the one who plays, are only
+  tested.
 
 ## What's only tested
 
-- The rivals' judgment. Each one's choice is compared with a plain search of the same depth, and
-  each beats the one before over a few heaps.
-- That a dealt heap fits the canal, has a loop, offers no prize on the first move, and has only iron
-  above the mud, so that all of its iron comes up in the end.
-- That every game ends, and that the stacking in the picture agrees with what's exposed.
-- That the trace only names a piece or a hook that's still in the canal. It's a tested claim in
-  stage.stet, which every page test tries.
-- All else that the page shows and does: its words and figures, some pixels of the canvas, Undo,
-  saving, touch and keys. The sounds are run in the tests, but nobody has listened to them.
+- The deal, on all 9,999 heaps. Each matches a recorded fingerprint, fits the canal, has a loop,
+  offers no prize on the first move, and has only iron on top of other things.
+- The figures 100 kg and £20, and each piece's weight and value. The claims take them from the code.
+- That each rival beats the one before, over a few heaps, and which of two equal moves it likes.
+- That a forecast's words are what making the move shows, for every move of some drawn games.
+- That the arrow keys can get to every piece and ring, in some drawn games.
+- That the trace only names what's still in the canal, that what's shown is the bout but for the move
+  that's being acted out, and that a hint, a tap or a rival's plan only stands on that player's turn.
+  These are tested claims in stage.stet and session.stet, which every page test tries.
+- All else that the page shows and does: its words and figures, some pixels of the canvas, its
+  buttons, reloading, touch and keys. The sounds are run in the tests, but nobody has listened to them.
+
+As it runs, the page checks that it only takes a saved game whose heap number is from 1 to 9,999. The
+deal throws away heaps until one fits and opens well, and only the tests show that it finds one.
 
 ## The code
 
