@@ -99,6 +99,18 @@ test "after a hint, Enter makes the hinted move and not the one that had the foc
   expect scores(tab) == ["Blue £0", "Red £38"]
 }
 
+test "if the mouse has traced another move, Enter traces its own before it makes it" {
+  tab = open_game()
+  tab.focus("Lift the anchor")
+  tab.hover("Lift the milk churn")
+  tab.press("enter")
+  wait(3200ms)
+  expect log(tab).is_empty() and tab.texts(css(".trace h2")) == ["Lift the anchor"]
+  tab.press("enter")
+  wait(3200ms)
+  expect log(tab) == ["Blue lifted the anchor for £12."]
+}
+
 test "clicking about at random never breaks the page" {
   set_time_limit(120s)
   open_game(against: each("A friend", "Nipper")).run_random_steps(50)
