@@ -108,6 +108,7 @@ pub fn tap(move: Move) {
 pub fn put_down() { @picked = none }
 
 fn make(move: Move) {
+  if @aim != move { panic("a move is traced before it's made, whoever makes it") }
   before = copy @bout.game
   if not @bout.play(move) { return }
   saving.save(@bout)

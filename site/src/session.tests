@@ -1,3 +1,4 @@
+import random
 import test_tabs { becomes_true, css, open_tab, wait }
 import ./playing { log, open_game, play, remarks, scores }
 
@@ -139,4 +140,52 @@ test "on every turn, the rival thinks and then traces its move before making it"
     wait(2s)
     expect tab.count(reply) == 0
   }
+}
+
+test "a rival traces its opening again if the same game is started afresh" {
+  tab = open_game(against: "Nipper", starter: "Nipper")
+  expect becomes_true(2s, () => tab.texts(css(".trace h2")) == ["Lift the milk churn"])
+  tab.click("New game")
+  tab.type("Heap number", "1")
+  tab.type("First move", "Nipper")
+  tab.click("Start")
+  wait(600ms)
+  expect tab.texts(css(".trace h2")) == ["Lift the milk churn"]
+  wait(4s)
+  expect scores(tab) == ["You £0", "Nipper £17"]
+}
+
+// The order, such as "Lift the pram", that a line of the log carried out.
+fn order_behind(report: Str) -> Text {
+  if report.cut_text(" snipped ").1 is some(hook) { return "Snip {hook[..hook.size - 1]}" }
+  load = report.cut_text(" lifted ").1 else panic("the line isn't a move")
+  "Lift {load.cut_text(" for ").0.cut_text(" and ").0.cut(',').0}"
+}
+
+test "however the mouse and the keys are mixed, Enter only makes the move that's traced" {
+  set_time_limit(120s)
+  heap = each(1..=3)
+  tab = open_game(heap: heap)
+  tab.set_reduced_motion(true)
+  var rng = random.new(heap), moves_made = 0
+  for _ in 0..12 {
+    tab.press(["up", "down", "left", "right"][rng.below(4)])
+    match rng.below(6) {
+      0 => tab.hover(css(".ring:last-child"))
+      1 => tab.hover(css("h1"))
+      2 => tab.press("u")
+      3 => tab.press("h")
+      else => {}
+    }
+
+    wait(1s)
+    (heading, logged) = (tab.texts(css(".trace h2")), log(tab).size)
+    tab.press("enter")
+    wait(500ms)
+    if log(tab).size == logged { continue }
+    expect heading == [order_behind(log(tab)[0])]
+    moves_made += 1
+  }
+
+  expect moves_made > 0
 }
