@@ -17,6 +17,8 @@ tap once to trace and again to move. The arrow keys and Enter work too, and `?` 
 The trace shows the load, what the move would uncover or lighten, and the best prize that it would
 leave. **Safe waits** marks the snips that leave none, and **Hint** asks the strongest rival.
 
+A move is only made while it's traced. If Enter or a click lands on anything else, it traces that.
+
 Nothing that a move took away is traced once that move has been acted out. If you were pointing at
 it, the panel shows whose turn it is and how things stand. If you point at something that stays,
 during your own move or the rival's, it's traced when a person's turn begins.

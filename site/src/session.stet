@@ -22,6 +22,9 @@ pub var marks_safe_waits = false
 // The move that the rival is about to make.
 var announced: Move? = none
 
+// A new bout can be equal to the one that it replaces, and the rival still has to start over.
+var bouts_started = 0
+
 pub live setup = @bout.setup
 
 live move_in_hand = if @show is some(show) and not show.is_refusal() {
@@ -64,6 +67,7 @@ pub fn unhover(move: Move) {
 pub fn start(next: Setup) {
   drop_everything()
   @bout = Bout(next)
+  @bouts_started += 1
   saving.save(@bout)
 }
 
@@ -88,10 +92,13 @@ fn drop_plans() {
   @announced = none
 }
 
-// This is a person's move, which may be refused.
+// This is a person's move, which may be refused. The mouse and the focus can be on different
+// things, so a press on one that isn't being traced only traces it.
 pub fn attempt(move: Move) {
   if not @takes_input { return }
-  if @game.allows(move) {
+  if @aim != move {
+    hover(move)
+  } else if @game.allows(move) {
     make(move)
   } else if move is :lift(id) and @game.heap.obstacle(id) == :too_heavy {
     act_out(Show(@game, move))
@@ -119,7 +126,7 @@ fn make(move: Move) {
 // The rival traces its move for a moment first, so that the player can follow it.
 task take_rivals_turn {
   run while @rival_to_move is not none
-  restart on @bout
+  restart on @bout, @bouts_started
 
   rival = @rival_to_move else return
   move = await think(rival) else return
