@@ -1,4 +1,4 @@
-import test_tabs { BrowserTab }
+import test_tabs { BrowserTab, wait }
 import ./playing { log, open_game, play }
 
 with test_tabs
@@ -20,4 +20,24 @@ test "holding U takes back one move, and not the whole game" {
   tab.key_up("u")
   tab.reload()
   expect log(tab).size == 2
+}
+
+test "no shortcut does anything more for being held down" {
+  set_time_limit(120s)
+  key = all[each(0..all.size)].keys
+  tab = three_moves_in()
+  tab.key_down(key)
+  wait(1s)
+  pressed_once = tab.screen()
+  tab.key_repeat(key)
+  wait(1s)
+  expect tab.screen() == pressed_once
+}
+
+test "an arrow key that's held down goes on moving" {
+  tab = open_game()
+  tab.focus("Lift the anchor")
+  tab.key_down("right")
+  tab.key_repeat("right")
+  expect tab.is_focused("Lift the milk churn")
 }
