@@ -19,6 +19,8 @@ var listener = shortcuts.Listener()
 fn press(event: KeyEvent) {
   sound.wake()
   match @listener.press(event, commands.all) {
+    // Only the arrows repeat. A held U would take back the whole game.
+    some(_) if event.repeat => {}
     some(:safe_waits) => session.toggle_safe_waits()
     some(:hint) => session.hint()
     some(:undo) => session.undo()
