@@ -1,5 +1,5 @@
-import test_tabs { BrowserTab, wait }
-import ./playing { log, open_game, play }
+import test_tabs { BrowserTab, becomes_true, wait }
+import ./playing { log, open_game, play, remarks }
 
 with test_tabs
 
@@ -40,4 +40,12 @@ test "an arrow key that's held down goes on moving" {
   tab.key_down("right")
   tab.key_repeat("right")
   expect tab.is_focused("Lift the milk churn")
+}
+
+test "Escape puts a hint down, and the panel says how things stand again" {
+  tab = open_game()
+  tab.press("h")
+  expect becomes_true(2s, () => tab.is_visible("Lift it"))
+  tab.press("escape")
+  expect not tab.is_visible("Lift it") and remarks(tab) == ["Safe waits: 16 of 17 hooks."]
 }
