@@ -1,4 +1,4 @@
-import test_tabs { BrowserTab, becomes_true, wait }
+import test_tabs { BrowserTab, becomes_true, css, wait }
 import ./playing { log, open_game, play, remarks }
 
 with test_tabs
@@ -48,4 +48,23 @@ test "Escape puts a hint down, and the panel says how things stand again" {
   expect becomes_true(2s, () => tab.is_visible("Lift it"))
   tab.press("escape")
   expect not tab.is_visible("Lift it") and remarks(tab) == ["Safe waits: 16 of 17 hooks."]
+}
+
+type Way = hint | keys | mouse | finger
+
+test "Escape ends a trace, however it began" {
+  tab = open_game()
+  tab.hover(css("h1"))
+  untraced = tab.screen()
+  match each(Way.hint, Way.keys, Way.mouse, Way.finger) {
+    :hint => tab.press("h")
+    :keys => tab.press("down")
+    :mouse => tab.hover("Lift the anchor")
+    :finger => tab.tap("Lift the anchor")
+  }
+
+  wait(2s)
+  expect tab.screen() != untraced
+  tab.press("escape")
+  expect tab.screen() == untraced
 }
