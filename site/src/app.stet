@@ -23,6 +23,7 @@ fn press(event: KeyEvent) {
     some(_) if event.repeat => {}
     some(:safe_waits) => session.toggle_safe_waits()
     some(:hint) => session.hint()
+    some(:put_down) => session.put_down()
     some(:undo) => session.undo()
     some(:new_game) => @open_sheet = :new_game
     some(:mute) => sound.toggle()

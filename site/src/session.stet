@@ -112,7 +112,10 @@ pub fn tap(move: Move) {
   if @picked == move { attempt(move) } else { @picked = move }
 }
 
-pub fn put_down() { @picked = none }
+pub fn put_down() {
+  @hovered = none
+  @picked = none
+}
 
 fn make(move: Move) {
   if @aim != move { panic("a move is traced before it's made, whoever makes it") }

@@ -91,11 +91,12 @@ test "a hint that's overtaken by Undo is dropped too" {
   expect tab.texts(css(".trace h2")) == ["Blue’s turn"] and log(tab).is_empty()
 }
 
-test "the keys for Hint and Undo don't disturb a rival's opening move" {
+test "the keys for Hint, Undo and Stop tracing don't disturb a rival's opening move" {
   tab = open_game(against: "Nipper", starter: "Nipper")
   expect becomes_true(2s, () => tab.texts(css(".trace h2")) == ["Lift the milk churn"])
   tab.press("h")
   tab.press("u")
+  tab.press("escape")
   wait(500ms)
   expect tab.texts(css(".trace h2")) == ["Lift the milk churn"] and tab.count(css("#confirm")) == 0
   expect remarks(tab)
