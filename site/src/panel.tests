@@ -112,6 +112,16 @@ test "a piece that's pointed at during the player's lift is still traced after t
   expect tab.texts(css(".eyebrow")) == ["Your turn"]
 }
 
+test "a ring that's tapped twice before the player's turn is traced when that begins" {
+  tab = open_on_phone()
+  tab.tap("Lift the anchor")
+  tab.tap("Lift it")
+  wait(1s)
+  for _ in 0..2 { tab.tap("Snip the tyre from the racing bike") }
+  expect becomes_true(10s, () => log(tab).size == 2)
+  expect heading(tab) == "Snip the tyre from the racing bike"
+}
+
 type Hand = mouse | keys | finger
 
 fn Hand.point(self, tab: BrowserTab, move: Str) {
