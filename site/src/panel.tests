@@ -191,7 +191,7 @@ test "a turn begins with a trace of what's pointed at, just if that's still in t
     staying = in_picture(bout.game)
     pointed = draw(edit rng, in_picture(shown).filter(it => not staying.has(it)), staying)
     label = words.order(shown.heap, pointed)
-    hand.point(tab, label)
+    for _ in 0..=round % 2 { hand.point(tab, label) }
     expect becomes_true(10s, () => log(tab).size == bout.turns.size)
     wait(100ms)
     (title, expected) = if staying.has(pointed) and hand.rests_on(tab, label) {
