@@ -105,9 +105,14 @@ pub fn attempt(move: Move) {
   }
 }
 
-// A finger can't hover, so its first tap traces a move and its second makes it.
+// A finger can't hover, so its first tap traces a move and its second makes it. A tap that comes
+// before a person's turn only points.
 pub fn tap(move: Move) {
-  if not @takes_input { return }
+  if not @takes_input {
+    hover(move)
+    return
+  }
+
   @hovered = none
   if @picked == move { attempt(move) } else { @picked = move }
 }
