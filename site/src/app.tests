@@ -1,5 +1,5 @@
-import test_tabs { css, role, wait }
-import ./playing { log, open_game, play, remarks, scores }
+import test_tabs { BrowserTab, css, role, wait }
+import ./playing { log, open_game, open_on_phone, play, remarks, scores }
 
 with test_tabs
 
@@ -115,3 +115,18 @@ test "clicking about at random never breaks the page" {
   set_time_limit(120s)
   open_game(against: each("A friend", "Nipper")).run_random_steps(50)
 }
+
+// The log scrolls, so this is how much of it there's room to see.
+fn log_height(tab: BrowserTab) -> F64 {
+  (main, newest) = (tab.bounding_box(css("main")), tab.bounding_box(css(".log li:first-child")))
+  main.y + main.height - newest.y
+}
+
+test "the moves so far can be read on a phone that's held sideways" {
+  tab = open_game()
+  play(tab, "Lift the anchor")
+  tab.resize(844, 390)
+  expect log_height(tab) >= tab.bounding_box(css(".log li")).height
+}
+
+test "a phone shows which heap is being played" { expect open_on_phone().is_visible("Heap 1") }
