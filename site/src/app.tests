@@ -130,3 +130,19 @@ test "the moves so far can be read on a phone that's held sideways" {
 }
 
 test "a phone shows which heap is being played" { expect open_on_phone().is_visible("Heap 1") }
+
+test "a window of any shape shows all that a large one does, with nothing cut off" {
+  set_time_limit(120s)
+  tab = open_game(heap: 9999)
+  play(tab, tab.attribute(css(".ring:last-child"), "aria-label") else panic("there's no hook"))
+  tab.hover(css("h1"))
+  tab.focus(css("#piece-19"))
+  everything = tab.screen()
+  for width in [320, 390, 600, 720, 844, 1024, 1700] {
+    for height in [390, 600, 1000] {
+      tab.resize(width, height)
+      expect tab.screen() == everything and not tab.overflows_horizontally(css("html"))
+      expect log_height(tab) >= tab.bounding_box(css(".log li")).height
+    }
+  }
+}
