@@ -33,7 +33,8 @@ html, body { background: #121a20 }
 
 h1 { margin: 0; font-size: 1.5rem; color: var(--paper) }
 
-.heap-number { margin: 0.25rem auto 0 0.75rem; white-space: nowrap }
+hgroup { display: flex; align-items: baseline; gap: 0.75rem; margin: 0 auto 0 0 }
+.heap-number { margin: 0; white-space: nowrap }
 
 main {
   display: grid;
@@ -41,7 +42,7 @@ main {
     "stage scores" auto
     "stage aids" auto
     "stage trace" auto
-    "stage log" minmax(0, 1fr)
+    "stage log" minmax(5rem, 1fr)
     / minmax(0, 1fr) 20rem;
   gap: 0.75rem 1rem;
 }
@@ -128,7 +129,7 @@ main {
 .remark[data-tone="risky"] { color: var(--risky) }
 .remark[data-tone="refused"] { color: var(--refused) }
 
-/* The log takes whatever height the picture leaves it. */
+/* The log takes whatever height the picture leaves it, and always has room for a few moves. */
 
 .log { grid-area: log; contain: size; overflow-y: auto; margin: 0; padding: 0; list-style: none; font-size: 0.8125rem }
 .log li { margin: 0 0 0.375rem; padding-left: 0.625rem; border-left: 3px solid var(--side); color: var(--muted-foreground) }
@@ -181,8 +182,9 @@ dialog label small { display: block }
 
 @media (max-width: 36rem) {
   .page { padding-inline: 0.5rem }
-  h1 { margin-right: auto; font-size: 1rem; line-height: 1.1 }
-  .heap-number { display: none }
+  hgroup { display: block; padding-block: 0.375rem }
+  h1 { font-size: 1rem; line-height: 1.1 }
+  .heap-number { font-size: 0.8125rem }
   .stage { margin-inline: -0.5rem; border-radius: 0 }
   .picture { margin-inline: -15% }
   .ending { padding: 1rem }

@@ -52,8 +52,10 @@ view Page() {
 
 view Header() {
   <header>
-    <h1>"Fishing for Bicycles"</h1>
-    <p class="heap-number muted">"Heap {session.setup.heap_number}"</p>
+    <hgroup>
+      <h1>"Fishing for Bicycles"</h1>
+      <p class="heap-number muted">"Heap {session.setup.heap_number}"</p>
+    </hgroup>
     <button
       class="ghost icon"
       aria-label="Mute"
