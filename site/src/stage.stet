@@ -20,6 +20,8 @@ live label_scale = if @shown_width < 700 { 1.35 } else { 1.0 }
 // Some browsers don't say whether a click came from a finger, so this goes by the press before it.
 var is_touching = false
 
+fn is_tap(press: PointerEvent) -> Bool { press.touch }
+
 // How far along the gantry the crane is, and where it's heading.
 var crane_x = width / 2.0
 
@@ -113,7 +115,7 @@ pub fn steer(event: KeyEvent) {
 }
 
 pub view Stage() {
-  <div class="stage" on.pointerdown={@is_touching = event.touch}>
+  <div class="stage" on.pointerdown={@is_touching = is_tap(event)}>
     <div class="picture" on.mount={watch_size(element)}>
       <canvas id="backdrop" role="img" aria-label="A drained canal under a gantry crane"></canvas>
       <canvas id="scene" role="presentation" on.click={session.put_down()}></canvas>
