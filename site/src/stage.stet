@@ -20,7 +20,8 @@ live label_scale = if @shown_width < 700 { 1.35 } else { 1.0 }
 // Some browsers don't say whether a click came from a finger, so this goes by the press before it.
 var is_touching = false
 
-fn is_tap(press: PointerEvent) -> Bool { press.touch }
+// Many a stylus can't hover either.
+fn is_tap(press: PointerEvent) -> Bool { press.touch or press.pen }
 
 // How far along the gantry the crane is, and where it's heading.
 var crane_x = width / 2.0
