@@ -8,8 +8,10 @@ import ./help { Help }
 import ./new_game { NewGame }
 import ./panel { Aids, Announcements, Log, Scores, Trace }
 import ./session
-import ./sound
+import ./sound { Speaker, WebAudio }
 import ./stage { Stage }
+
+with Speaker = WebAudio {}
 
 type Sheet = new_game | help
 

@@ -7,6 +7,11 @@ import ./session
 live muting = storage.slot("is_muted", false)
 pub live is_muted = @muting.value
 
+// This is a port so that a test can listen.
+pub port Speaker {
+  play(wave: OscillatorType, from_pitch: F64, to_pitch: F64, seconds: F64, loudness: F64)
+}
+
 var audio: AudioContext? = none
 
 pub fn toggle() { @muting.set(not @is_muted) }
@@ -28,11 +33,11 @@ task accompany {
   } else if show.is_refusal() {
     await sleep(show.length() / 3)
     clank(190.0, 0.2)
-    tone(:sawtooth, 75.0, 48.0, 0.6, 0.08)
+    Speaker.play(:sawtooth, 75.0, 48.0, 0.6, 0.08)
   } else {
     await sleep(show.length() / 5)
     clank(190.0, 0.3)
-    tone(:triangle, 70.0, 130.0, 1.3, 0.1)
+    Speaker.play(:triangle, 70.0, 130.0, 1.3, 0.1)
     await sleep(show.length() * 13 / 20)
     clank(120.0, 0.5)
     if show.game.gain(show.move) >= prize_value { await ring_bell() }
@@ -42,29 +47,33 @@ task accompany {
 fn ring_bell() {
   for _ in 0..2 {
     await sleep(110ms)
-    tone(:sine, 2090.0, 2090.0, 0.7, 0.06)
-    tone(:sine, 2810.0, 2810.0, 0.5, 0.03)
+    Speaker.play(:sine, 2090.0, 2090.0, 0.7, 0.06)
+    Speaker.play(:sine, 2810.0, 2810.0, 0.5, 0.03)
   }
 }
 
 // Overtones that aren't whole multiples of the pitch sound like metal.
 fn clank(pitch: F64, seconds: F64) {
   for ratio in [1.0, 1.47, 2.09, 3.37] {
-    tone(:square, pitch * ratio, pitch * ratio * 0.96, seconds / ratio.sqrt(), 0.025)
+    Speaker.play(:square, pitch * ratio, pitch * ratio * 0.96, seconds / ratio.sqrt(), 0.025)
   }
 }
 
-fn tone(wave: OscillatorType, from_pitch: F64, to_pitch: F64, seconds: F64, loudness: F64) {
-  context = @audio else return
-  (start, end) = (context.current_time, context.current_time + seconds)
-  oscillator = OscillatorNode(context, type: wave)
-  oscillator.frequency.set_value_at_time(from_pitch, start)
-  oscillator.frequency.exponential_ramp_to_value_at_time(to_pitch, end)
-  volume = GainNode(context)
-  volume.gain.set_value_at_time(loudness, start)
-  volume.gain.exponential_ramp_to_value_at_time(0.001, end)
-  oscillator.connect(volume)
-  volume.connect(context.destination)
-  oscillator.start(start)
-  oscillator.stop(end)
+pub data WebAudio {}
+
+pub WebAudio is Speaker {
+  fn play(self, wave: OscillatorType, from_pitch: F64, to_pitch: F64, seconds: F64, loudness: F64) {
+    context = sound.audio else return
+    (start, end) = (context.current_time, context.current_time + seconds)
+    oscillator = OscillatorNode(context, type: wave)
+    oscillator.frequency.set_value_at_time(from_pitch, start)
+    oscillator.frequency.exponential_ramp_to_value_at_time(to_pitch, end)
+    volume = GainNode(context)
+    volume.gain.set_value_at_time(loudness, start)
+    volume.gain.exponential_ramp_to_value_at_time(0.001, end)
+    oscillator.connect(volume)
+    volume.connect(context.destination)
+    oscillator.start(start)
+    oscillator.stop(end)
+  }
 }
