@@ -1,4 +1,4 @@
-import test_tabs
+import test_tabs { BrowserTab }
 import ./playing { open_game, play, scores }
 
 with test_tabs
@@ -24,4 +24,30 @@ test "a lift is heard, even by someone who has asked for less motion" with Speak
   tab.set_reduced_motion(true)
   play(tab, "Lift the anchor")
   expect Speaker.play.calls.size > 0
+}
+
+// How many tones are played for a refusal, a snip, a lift of a prize and a plain lift.
+fn tones_heard(tab: BrowserTab) -> List<Int> {
+  var counts = List<Int>()
+  for move in [
+    "Lift the bedspring",
+    "Snip the bathtub from the tandem",
+    "Lift the bedspring",
+    "Lift the anchor",
+  ] {
+    earlier = Speaker.play.calls.size
+    play(tab, move)
+    counts.push(Speaker.play.calls.size - earlier)
+  }
+
+  counts
+}
+
+test "every kind of move makes all of its sound, unless the page is muted" with Speaker = Ear {} {
+  set_time_limit(120s)
+  (is_motion_reduced, is_silenced) = each((false, false), (true, false), (false, true))
+  tab = open_game()
+  tab.set_reduced_motion(is_motion_reduced)
+  if is_silenced { tab.click("Mute") }
+  expect tones_heard(tab) == if is_silenced { [0, 0, 0, 0] } else { [5, 4, 13, 9] }
 }
