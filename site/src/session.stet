@@ -168,18 +168,26 @@ fn think(rival: Rival) -> Move? {
   thought.best
 }
 
+fn is_motion_reduced() -> Bool { Window.matches_media("(prefers-reduced-motion: reduce)") }
+
+// How long a move is acted out for. With reduced motion, that's just a pause.
+pub fn time_for(acted: Show) -> Duration {
+  if is_motion_reduced() { 400ms } else { acted.length() }
+}
+
 action act_out(next: Show) {
   restart if running
 
   @show = next
   @progress = 0.0
-  if Window.matches_media("(prefers-reduced-motion: reduce)") {
-    await sleep(400ms)
+  length = time_for(next)
+  if is_motion_reduced() {
+    await sleep(length)
   } else {
     start = await Window.next_frame()
     while @progress < 1.0 {
       now = await Window.next_frame()
-      @progress = min((now - start) / F64(next.length().ms()), 1.0)
+      @progress = min((now - start) / F64(length.ms()), 1.0)
     }
   }
 

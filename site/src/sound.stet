@@ -21,32 +21,34 @@ pub fn wake() {
   if @audio is none and window.supports("AudioContext") { @audio = AudioContext() }
 }
 
-// This stops with the show, so a move that's undone makes no more noise.
+// This stops with the show, so a move that's undone makes no more noise. So too, every wait
+// is a share of the show's length.
 task accompany {
   run while session.show is not none and not @is_muted
   restart on session.show
 
   show = session.show else return
+  length = session.time_for(show)
   if show.move is :snip(_) {
-    await sleep(show.length() / 3)
+    await sleep(length / 3)
     clank(1500.0, 0.12)
   } else if show.is_refusal() {
-    await sleep(show.length() / 3)
+    await sleep(length / 3)
     clank(190.0, 0.2)
     Speaker.play(:sawtooth, 75.0, 48.0, 0.6, 0.08)
   } else {
-    await sleep(show.length() / 5)
+    await sleep(length / 5)
     clank(190.0, 0.3)
     Speaker.play(:triangle, 70.0, 130.0, 1.3, 0.1)
-    await sleep(show.length() * 13 / 20)
+    await sleep(length * 13 / 20)
     clank(120.0, 0.5)
-    if show.game.gain(show.move) >= prize_value { await ring_bell() }
+    if show.game.gain(show.move) >= prize_value { await ring_bell(length / 24) }
   }
 }
 
-fn ring_bell() {
+fn ring_bell(gap: Duration) {
   for _ in 0..2 {
-    await sleep(110ms)
+    await sleep(gap)
     Speaker.play(:sine, 2090.0, 2090.0, 0.7, 0.06)
     Speaker.play(:sine, 2810.0, 2810.0, 0.5, 0.03)
   }
