@@ -1,7 +1,7 @@
 // Lights up what a move would bring with it, and any prize that it would leave.
 import ../rules/advice { best_lift, offers_a_prize, safe_waits }
 import ../rules/game { Game, Move }
-import ./scene { Scene }
+import ./scene { Chain, Scene }
 import ./shapes { Color, good, paper, refused, risky }
 
 pub fn traced(take scene: Scene, game: Game, move: Move) -> Scene {
@@ -37,6 +37,12 @@ pub fn traced(take scene: Scene, game: Game, move: Move) -> Scene {
 pub fn with_safe_marks(take scene: Scene, game: Game) -> Scene {
   claim every chain in result.chains {
     chain.mark == if safe_waits(game).has(:snip(chain.hook)) { :safe } else { :unsafe }
+  }
+
+  // No ring is dropped, or moved to another hook, to make that so.
+  claim result.chains.size == old scene.chains.size
+  claim every at, chain in old scene.chains {
+    identical(result.chains[at], Chain { ..chain, mark: result.chains[at].mark })
   }
 
   safe = safe_waits(game)
