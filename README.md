@@ -10,6 +10,13 @@ and this one has only been tried in Chromium.
     stet prove
     stet release        # writes the site to site/dist
 
+## Questions for the owner
+
+- **Should a game that's under way be harder to lose?** There's one saved game, and no Redo. Starting
+  a new game replaces it for good, and so does a move or a new game in a second tab, once the first
+  is reloaded or closed. The page could ask first, or keep the previous game.
+- **Should a stylus that can hover move with one tap?** Every stylus takes two, as a finger does.
+
 ## How to play
 
 Point at a piece or at a hook's ring to trace that move, and click to make it. On a touch screen,
@@ -18,10 +25,13 @@ The trace shows the load, what the move would uncover or lighten, and the best p
 leave. **Safe waits** marks the snips that leave none, and **Hint** asks the strongest rival.
 
 A move is only made while it's traced. If Enter or a click lands on anything else, it traces that.
+Escape, or a click on the sky, ends a trace. A shortcut runs once, however long its key is held.
+A trace's colors cover those of the safe waits, but a safe ring keeps its second circle.
 
 Nothing that a move took away is traced once that move has been acted out. If you were pointing at
 it, the panel shows whose turn it is and how things stand. If you point at something that stays,
-during your own move or the rival's, it's traced when a person's turn begins.
+during your own move or the rival's, it's traced when a person's turn begins. A tap at that time
+doesn't count as the first of the two.
 
 **Undo** takes back your latest move, and the rival's reply to it.
 
@@ -64,8 +74,8 @@ the claims are in site/src/rules.
   piece and each hook. If only iron lay on top of other things, none is left in the canal by then.
 - A skip lists what its player took, and adds up to their haul. The leader is whoever's is worth more.
 
-**The trace.** These are the facts that it's made from. Putting them into words and lighting up a
-load are only tested.
+**The trace.** These are the facts that it's made from. Putting them into words and drawing them
+are only tested.
 
 - The game that the trace and the rivals foresee for a move is the one that making it leaves.
 - A lift uncovers just the pieces that had nothing but its load over them, and a snip uncovers none.
@@ -108,10 +118,12 @@ load are only tested.
   that's being acted out, and that a hint, a tap or a rival's plan only stands on that player's turn.
   These are tested claims in stage.stet and session.stet, which every page test tries.
 - All else that the page shows and does: its words and figures, some pixels of the canvas, its
-  buttons, reloading, touch and keys. The sounds are run in the tests, but nobody has listened to them.
+  buttons, reloading, touch and keys. Each move's tones are counted, but nobody has listened to
+  them, and no real stylus has been tried.
 
-As it runs, the page checks that it only takes a saved game whose heap number is from 1 to 9,999. The
-deal throws away heaps until one fits and opens well, and only the tests show that it finds one.
+As it runs, the page checks that each move it makes is the one that's traced, and that it only takes
+a saved game whose heap number is from 1 to 9,999. The deal throws away heaps until one fits and
+opens well, and only the tests show that it finds one.
 
 ## The code
 
