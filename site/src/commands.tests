@@ -68,3 +68,13 @@ test "Escape ends a trace, however it began" {
   tab.press("escape")
   expect tab.screen() == untraced
 }
+
+test "Escape still closes a dialog, and leaves a hint that's behind it" {
+  tab = open_game()
+  tab.press("h")
+  expect becomes_true(2s, () => tab.is_visible("Lift it"))
+  tab.press(each("n", "?"))
+  expect tab.count(css("dialog")) == 1
+  tab.press("escape")
+  expect tab.count(css("dialog")) == 0 and tab.is_visible("Lift it")
+}
