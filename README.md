@@ -10,17 +10,11 @@ and this one has only been tried in Chromium.
     stet prove
     stet release        # writes the site to site/dist
 
-## Questions for the owner
-
-- **Should a game that's under way be harder to lose?** There's one saved game, and no Redo. Starting
-  a new game replaces it for good, and so does a move or a new game in a second tab, once the first
-  is reloaded or closed. The page could ask first, or keep the previous game.
-- **Should a stylus that can hover move with one tap?** Every stylus takes two, as a finger does.
-
 ## How to play
 
 Point at a piece or at a hook's ring to trace that move, and click to make it. On a touch screen,
-tap once to trace and again to move. The arrow keys and Enter work too, and `?` lists the other keys.
+tap once to trace and again to move. Every stylus takes two taps too, even one that can hover.
+The arrow keys and Enter work as well, and `?` lists the other keys.
 The trace shows the load, what the move would uncover or lighten, and the best prize that it would
 leave. **Safe waits** marks the snips that leave none, and **Hint** asks the strongest rival.
 
@@ -37,7 +31,8 @@ doesn't count as the first of the two.
 
 Every heap number keeps its heap for good, since people save and share the numbers.
 
-The game is kept across a reload. Two tabs play separately, and the one that moved last is kept.
+The game is kept across a reload. There's one saved game, and a new game replaces it for good:
+pressing Start is confirmation enough. Two tabs play separately, and the one that moved last is kept.
 
 ## The rules
 
@@ -55,6 +50,28 @@ The brief left these open, so they were decided here.
 - Treasure and rubbish aren't iron, and only come up on a hook. Rubbish is worth less than nothing.
 - A *prize* is a load that can be lifted and is worth £20 or more. A *safe wait* is a snip that
   leaves no prize. It looks one move ahead, so a safe wait can still be a poor move.
+
+### Rationed snips
+
+In **New game**, snips are Unlimited or Rationed. For Rationed, each player has their own ration, from
+0 to 5, and 2 unless it's changed. The dialog opens with the current game's choices of these. Replay,
+Next heap and Take on keep them, and each ration stays with its player, whoever moves first. A first
+visit is Unlimited, and so is a game that was saved before there were rations.
+
+- Each player starts with their ration. A snip spends one.
+- A lift of three or more pieces, of any kind, wins the lifter one back, but never above their ration.
+- A player with none left must lift if any lift is allowed, even one that loses money. Their snip is
+  refused, and it's still their turn.
+- A player with none left and no allowed lift gets a free snip of any hook, and still has none. A
+  player who has snips always pays, even when they can't lift.
+- Unspent snips are worth nothing. Undo and a reload bring back both counts.
+
+Each player's snips are shown by their score, and drawn on their bank with the spent ones faded. A
+trace says when its move spends a snip, wins one back, is free or is refused, and when it would leave
+the other player bound to lift. Rings that can't be snipped are dark, and can still be traced. A
+refused snip is never a safe wait, though a free one can be. The list of moves notes free snips and
+snips won back. The rivals and Hint reckon with both players' snips, and never count on a wait by a
+player who couldn't snip then.
 
 ## What's proved
 
