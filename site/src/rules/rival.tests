@@ -1,3 +1,5 @@
+import codec
+import sha256
 import ./dealing { deal }
 import ./heap { Side }
 import ./samples { Jumble, game_of, snip }
@@ -77,4 +79,30 @@ test "each rival beats the one before" {
   set_time_limit(120s)
   expect lead_over(:mags, :nipper, 10) > 0
   expect lead_over(:keeper, :mags, 4) > 0
+}
+
+// Every move that a rival makes against itself on the first few heaps, with unlimited snips.
+fn fingerprint(rival: Rival, heaps: Int) -> Text {
+  var hash = sha256.Sha256()
+  for number in 1..=heaps {
+    var game = Game { heap: deal(number), turn: :left }
+    while choose(game, rival) is some(move) {
+      hash.add(match move {
+        :lift(id) => "{id} "
+        :snip(hook) => "{hook.from}>{hook.to} "
+      })
+
+      expect game.play(move)
+    }
+  }
+
+  codec.hex(hash.digest()[..8])
+}
+
+// These were recorded before there were rations. If this fails, mend the rivals and not the record.
+test "with unlimited snips, the rivals make the moves that they always have" {
+  set_time_limit(120s)
+  expect fingerprint(:nipper, 100) == "a34c601d91b52b23"
+  expect fingerprint(:mags, 40) == "18c7d21844c7cbb8"
+  expect fingerprint(:keeper, 6) == "293b569fc3e3e25e"
 }
