@@ -2,10 +2,12 @@
 import ./dealing { HeapNumber, deal, last_heap }
 import ./game { Game, Move, move_has_one_outcome }
 import ./heap { Side }
+import ./ration { Rations, Stock, Stocks }
 import ./rival { Rival }
 
-// A rival plays from the right bank. With none, two people share the page.
-pub data Setup { heap_number: HeapNumber, rival: Rival?, starter: Side }
+// A rival plays from the right bank. With none, two people share the page. With no rations, snips
+// are unlimited.
+pub data Setup { heap_number: HeapNumber, rival: Rival?, starter: Side, rations: Rations? = none }
 
 pub fn Setup.rival_on(self, side: Side) -> Rival? {
   claim (result is none) == (side == :left or @rival is none)
@@ -21,7 +23,14 @@ pub fn Setup.on_next_heap(self) -> Setup {
 pub fn Setup.opening(self) -> Game {
   claim result.heap == deal(@heap_number) and result.turn == @starter
 
-  Game { heap: deal(@heap_number), turn: @starter }
+  // Each player starts with their own ration, whoever moves first.
+  claim match @rations {
+    none => result.stocks is none
+    some(rations) => result.stock(:left) == Stock { snips: rations.left, ration: rations.left }
+      and result.stock(:right) == Stock { snips: rations.right, ration: rations.right }
+  }
+
+  Game { heap: deal(@heap_number), turn: @starter, stocks: @rations.map(Stocks.full) }
 }
 
 pub data Turn { before: Game, move: Move }

@@ -49,3 +49,11 @@ test "a replay stops at a move that's against the rules, and doesn't skip it" {
   expect Bout.replay(against_mags, moves) == after_moves(against_mags, 2)
   expect Bout.replay(against_mags, [moves[0], moves[0], moves[1]]) == after_moves(against_mags, 1)
 }
+
+test "each ration stays with its player, whoever starts, and on the next heap" (starter: Side) {
+  setup = Setup { ..against_mags, starter, rations: Rations { left: 0, right: 3 } }
+  for game in [setup.opening(), setup.on_next_heap().opening()] {
+    expect game.stock(:left) == Stock { snips: 0, ration: 0 }
+    expect game.stock(:right) == Stock { snips: 3, ration: 3 }
+  }
+}

@@ -1,11 +1,15 @@
 // Two players take turns at one heap.
 import ./heap { Heap, Side }
+import ./ration { Stock, Stocks, Toll, big_load }
 import ./scrap { crane_limit }
 import ./tangle { Hook }
 
 pub type Move = lift(id: Int) | snip(hook: Hook)
 
-pub data Game { heap: Heap, turn: Side }
+// With no stocks, snips are unlimited.
+pub data Game { heap: Heap, turn: Side, stocks: Stocks? = none }
+
+pub fn Game.stock(self, side: Side) -> Stock? { @stocks?.of(side) }
 
 // A snip never uncovers anything, so once there's no iron to grip, no score can change.
 pub fn Game.is_over(self) -> Bool {
@@ -18,16 +22,32 @@ pub fn Game.is_over(self) -> Bool {
   true
 }
 
+pub fn Game.is_out_of_snips(self) -> Bool { @stock(@turn)?.snips == 0 }
+
+// A player with no snips left has to lift if they can, whatever that would lose them.
+pub fn Game.is_bound_to_lift(self) -> Bool {
+  claim result == (@stock(@turn)?.snips == 0 and any id: Int { @heap.can_lift(id) })
+
+  if not @is_out_of_snips() { return false }
+  for id in 0..@heap.pieces.size {
+    if @heap.can_lift(id) { return true }
+  }
+
+  false
+}
+
 pub fn Game.allows(self, move: Move) -> Bool {
   claim if move is :lift(id) {
     result == (@heap.can_grip(id) and @heap.weight(@heap.load(id)) <= crane_limit)
   }
 
-  claim if move is :snip(hook) { result == (@heap.hooks.has(hook) and not @is_over()) }
+  claim if move is :snip(hook) {
+    result == (@heap.hooks.has(hook) and not @is_over() and not @is_bound_to_lift())
+  }
 
   match move {
     :lift(id) => @heap.can_lift(id)
-    :snip(hook) => @heap.hooks.has(hook) and not @is_over()
+    :snip(hook) => @heap.hooks.has(hook) and not @is_over() and not @is_bound_to_lift()
   }
 }
 
@@ -68,7 +88,7 @@ pub fn Game.lifts(self) -> List<Move> {
 pub fn Game.snips(self) -> List<Move> {
   claim every move: Move { result.has(move) == (move is :snip(_) and @allows(move)) }
 
-  if @is_over() { [] } else { @heap.hooks.map(hook => Move.snip(hook)) }
+  if @is_over() or @is_bound_to_lift() { [] } else { @heap.hooks.map(hook => Move.snip(hook)) }
 }
 
 pub fn Game.moves(self) -> List<Move> {
@@ -88,14 +108,43 @@ pub fn Game.gain(self, move: Move) -> Int {
   }
 }
 
+// What an allowed move does about its player's snips, if they're rationed and it does anything.
+pub fn Game.toll(self, move: Move) -> Toll? {
+  stock = try @stock(@turn)
+  match move {
+    :snip(_) => if stock.snips > 0 { :spent } else { :free }
+    :lift(id)
+      if stock.snips < stock.ration and @heap.holds(id) and @heap.load(id).size >= big_load =>
+        :won_back
+    :lift(_) => none
+  }
+}
+
+// What a move leaves its player with. A snip spends one if they have one, and a lift of three or
+// more pieces wins one back, up to their ration.
+spec fn Game.snips_after(self, move: Move, stock: Stock) -> Int {
+  match move {
+    :snip(_) => max(stock.snips - 1, 0)
+    :lift(id) if @heap.holds(id) and @heap.load(id).size >= 3 => min(stock.snips + 1, stock.ration)
+    :lift(_) => stock.snips
+  }
+}
+
 // All that a move does. A lift takes its whole load and nothing else, and a snip takes away one
-// hook and nothing else.
+// hook and nothing else. Only the mover's snips can change, and nobody's ration does.
 pub spec fn Game.comes_of(self, before: Game, move: Move) -> Bool {
   (mover, other) = (before.turn, before.turn.other())
   before.allows(move)
     and @turn == other
     and @heap.haul(mover) == before.heap.haul(mover) + before.gain(move)
     and @heap.haul(other) == before.heap.haul(other)
+    and @stock(other) == before.stock(other)
+    and match before.stock(mover) {
+      none => @stocks is none
+      some(was) => @stock(mover) is some(now)
+        and now.ration == was.ration
+        and now.snips == before.snips_after(move, was)
+    }
     and @heap.things_left() < before.heap.things_left()
     and match move {
       :lift(id) => @heap.is_lifted_from(before.heap, before.heap.load(id), mover)
@@ -130,6 +179,7 @@ pub fn Game.play(edit self, move: Move) -> Bool {
   }
 
   if not @allows(move) { return false }
+  if @stocks is some(stocks) and @toll(move) is some(toll) { @stocks = stocks.after(@turn, toll) }
   match move {
     :lift(id) => @heap.lift(id, @turn)
     :snip(hook) => @heap.snip(hook)

@@ -1,6 +1,7 @@
 // Small heaps for the tests, whose answers can be worked out by hand.
 import ./game { Game, Move }
 import ./heap { Heap, Piece }
+import ./ration { Ration, Rations, Stock, Stocks }
 import ./scrap { Kind }
 import ./tangle { Hook }
 
@@ -14,6 +15,18 @@ pub fn heap_of(pieces: [(Kind, Int)], hooks: [(Int, Int)] = []) -> Heap {
 
 pub fn game_of(pieces: [(Kind, Int)], hooks: [(Int, Int)] = []) -> Game {
   Game { heap: heap_of(pieces, hooks: hooks), turn: :left }
+}
+
+// Each player has some snips left, out of the same ration.
+pub fn with_snips(game: Game, left: Ration, right: Ration, ration: Ration = 2) -> Game {
+  Game {
+    ..game,
+    stocks: Stocks { left: Stock { snips: left, ration }, right: Stock { snips: right, ration } },
+  }
+}
+
+pub fn rationed(game: Game, rations: Rations?) -> Game {
+  Game { ..game, stocks: rations.map(Stocks.full) }
 }
 
 pub fn snip(from: Int, to: Int) -> Move { :snip(Hook { from, to }) }
