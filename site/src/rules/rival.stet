@@ -45,9 +45,12 @@ spec fn can_count_on(game: Game, sight: Sight, lead: Int) -> Bool {
 
   if sight.moves + sight.lifts == 0 or game.is_over() { return lead <= 0 }
 
-  // Past its `moves`, a rival takes any hook as a chance to wait, and to gain and lose nothing
-  // more.
-  if sight.moves == 0 and not game.heap.hooks.is_empty() and lead <= 0 { return true }
+  // Past its `moves`, a rival takes any snip that's allowed as a chance to wait, and looks no
+  // further along that line.
+  if sight.moves == 0 and lead <= 0 and any hook in game.heap.hooks { game.allows(:snip(hook)) } {
+    return true
+  }
+
   lead <= -beyond_any_lead or any move: Move {
     game.allows(move) and (sight.moves > 0 or move is :lift(_)) and secures(game, move, sight, lead)
   }
@@ -139,8 +142,9 @@ fn best_lead(game: Game, sight: Sight, floor: Int, ceiling: Int) -> Int {
 
   if sight.moves + sight.lifts == 0 or game.is_over() { return 0 }
 
-  // Where snips are no longer tried one by one, any hook stands for the chance to wait.
-  can_wait = sight.moves == 0 and not game.heap.hooks.is_empty()
+  // Where snips are no longer tried one by one, any hook stands for the chance to wait, but only
+  // for a player who could snip it.
+  can_wait = sight.moves == 0 and not game.heap.hooks.is_empty() and not game.is_bound_to_lift()
   var best = if can_wait { 0 } else { -beyond_any_lead }
   moves = in_order_of_liking(game, if sight.moves > 0 { game.moves() } else { game.lifts() })
   for at, move in moves {

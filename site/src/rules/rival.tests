@@ -2,7 +2,8 @@ import codec
 import sha256
 import ./dealing { deal }
 import ./heap { Side }
-import ./samples { Jumble, game_of, snip }
+import ./ration { Rations, usual_rations }
+import ./samples { Jumble, game_of, rationed, snip, with_snips }
 
 fn choose(game: Game, rival: Rival) -> Move? {
   var thought = Thought(game, rival)
@@ -25,6 +26,24 @@ test "every rival takes a prize that's there for the taking" (rival: Rival) {
   expect choose(game, rival) == Move.lift(1)
 }
 
+test "a rival who's out of snips lifts, though it uncovers a prize" (rival: Rival) {
+  game = game_of([(:safe, 0), (:oil_drum, 0), (:cone, 4), (:tyre, 6)], hooks: [(2, 3)])
+  expect choose(with_snips(game, 1, 1), rival) == snip(2, 3)
+  expect choose(with_snips(game, 0, 1), rival) == Move.lift(1)
+}
+
+test "a rival with no snips and no lift takes the free snip that gives least away" (rival: Rival) {
+  game = game_of([(:safe, 0), (:bathtub, 2)], hooks: [(0, 1), (1, 0)])
+  expect choose(with_snips(game, 0, 0), rival) == snip(1, 0)
+}
+
+// Whoever has to lift the bathtub and its tyre loses £3. Nipper looks no further than that reply.
+test "a rival doesn't count on a wait by a player who has no snips" {
+  game = game_of([(:tyre, 0), (:bathtub, 2), (:boot, 6), (:cone, 8)], hooks: [(1, 0), (2, 3)])
+  expect lead_after(with_snips(game, 2, 1), snip(2, 3), Rival.nipper.sight, -99, 99) == 0
+  expect lead_after(with_snips(game, 2, 0), snip(2, 3), Rival.nipper.sight, -99, 99) == 3
+}
+
 test "a rival has no move once the game is over" (rival: Rival) {
   expect choose(game_of([(:cup, 0), (:bell, 2)], hooks: [(0, 1)]), rival) is none
 }
@@ -35,7 +54,7 @@ fn plain_lead(game: Game, move: Move, turn: Int, sight: Sight) -> Int {
   if next.is_over() or turn == sight.moves + sight.lifts { return game.gain(move) }
   replies = if turn < sight.moves { next.moves() } else { next.lifts() }
   var leads = replies.map(reply => plain_lead(next, reply, turn + 1, sight))
-  if turn >= sight.moves and not next.heap.hooks.is_empty() { leads.push(0) }
+  if turn >= sight.moves and not next.snips().is_empty() { leads.push(0) }
   game.gain(move) - (leads.max() else panic("a player is stuck"))
 }
 
@@ -45,12 +64,17 @@ fn expect_best_choice(game: Game, rival: Rival) {
   expect plain_lead(game, chosen, 1, rival.sight) == leads.max()
 }
 
-test "a rival's move is as good as any that a plain search finds" (jumble: Jumble, rival: Rival) {
-  expect_best_choice(jumble.game(), rival)
+test "a rival's move is as good as any that a plain search finds" (
+  jumble: Jumble,
+  rations: Rations?,
+  rival: Rival,
+) {
+  expect_best_choice(rationed(jumble.game(), rations), rival)
 }
 
 test "that holds through whole games too" {
-  var game = Game { heap: deal(each(1..=4)), turn: :left }
+  rations = each(none, some(usual_rations), some(Rations { left: 0, right: 1 }))
+  var game = rationed(Game { heap: deal(each(1..=4)), turn: :left }, rations)
   while choose(game, :nipper) is some(move) {
     expect_best_choice(game, :nipper)
     expect_best_choice(game, :mags)
@@ -59,11 +83,11 @@ test "that holds through whole games too" {
 }
 
 // The first rival's total lead over some heaps, each of which is played from both sides.
-fn lead_over(first: Rival, second: Rival, heaps: Int) -> Int {
+fn lead_over(first: Rival, second: Rival, heaps: Int, rations: Rations? = none) -> Int {
   var lead = 0
   for number in 1..=heaps {
     for starter in Side.all {
-      var game = Game { heap: deal(number), turn: starter }
+      var game = rationed(Game { heap: deal(number), turn: starter }, rations)
       while choose(game, if game.turn == :left { first } else { second }) is some(move) {
         expect game.play(move)
       }
@@ -79,6 +103,12 @@ test "each rival beats the one before" {
   set_time_limit(120s)
   expect lead_over(:mags, :nipper, 10) > 0
   expect lead_over(:keeper, :mags, 4) > 0
+}
+
+test "that's so with two snips each, too" {
+  set_time_limit(120s)
+  expect lead_over(:mags, :nipper, 50, rations: usual_rations) > 0
+  expect lead_over(:keeper, :mags, 15, rations: usual_rations) > 0
 }
 
 // Every move that a rival makes against itself on the first few heaps, with unlimited snips.
