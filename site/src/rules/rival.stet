@@ -131,6 +131,9 @@ fn lead_after(game: Game, move: Move, sight: Sight, floor: Int, ceiling: Int) ->
   decreases (sight.moves + sight.lifts, 0)
 
   gain = game.gain(move)
+
+  // The last turn in sight needn't be played out.
+  if sight.moves + sight.lifts == 1 { return gain }
   gain - best_lead(game.after(move), sight.one_turn_on(), gain - ceiling, gain - floor)
 }
 
@@ -146,6 +149,7 @@ fn best_lead(game: Game, sight: Sight, floor: Int, ceiling: Int) -> Int {
   // for a player who could snip it.
   can_wait = sight.moves == 0 and not game.heap.hooks.is_empty() and not game.is_bound_to_lift()
   var best = if can_wait { 0 } else { -beyond_any_lead }
+  if best >= ceiling { return best }
   moves = in_order_of_liking(game, if sight.moves > 0 { game.moves() } else { game.lifts() })
   for at, move in moves {
     invariant best >= -beyond_any_lead and (not can_wait or best >= 0)
