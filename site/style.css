@@ -90,6 +90,7 @@ main {
 .score.to-move { border-color: var(--side) }
 .score span { font-weight: 600 }
 .score strong { font: 700 1.875rem/1.15 var(--font-heading); color: var(--paper) }
+.snips { flex-basis: 100%; font-size: 0.8125rem; color: var(--paper) }
 
 .aids { grid-area: aids; display: flex; gap: 0.5rem }
 .aids button { flex: auto; padding-inline: 0.5rem; background: var(--panel) }
@@ -173,6 +174,7 @@ dialog label small { display: block }
 @media (max-width: 60rem) and (orientation: portrait), (max-width: 44rem) {
   main { grid-template: "scores" "stage" "trace" "aids" "log" / minmax(0, 1fr); gap: 0.5rem }
   .score { display: flex; align-items: baseline; justify-content: space-between; padding-block: 0.125rem }
+  .score:has(.snips) { flex-wrap: wrap }
   .score strong { font-size: 1.375rem; line-height: 1.5 }
   .trace { min-height: 14.5rem; gap: 0.375rem; padding: 0.625rem 0.875rem }
   .log { contain: none }

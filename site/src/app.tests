@@ -113,7 +113,8 @@ test "if the mouse has traced another move, Enter traces its own before it makes
 
 test "clicking about at random never breaks the page" {
   set_time_limit(120s)
-  open_game(against: each("A friend", "Nipper")).run_random_steps(50)
+  open_game(against: each("A friend", "Nipper"), rations: each(none, some((1, 0))))
+    .run_random_steps(50)
 }
 
 // The log scrolls, so this is how much of it there's room to see.
@@ -133,7 +134,7 @@ test "a phone shows which heap is being played" { expect open_on_phone().is_visi
 
 test "a window of any shape shows all that a large one does, with nothing cut off" {
   set_time_limit(120s)
-  tab = open_game(heap: 9999)
+  tab = open_game(heap: 9999, rations: each(none, some((5, 0))))
   play(tab, tab.attribute(css(".ring:last-child"), "aria-label") else panic("there's no hook"))
   tab.hover(css("h1"))
   tab.focus(css("#piece-19"))

@@ -1,8 +1,9 @@
 import test_tabs { BrowserTab, css, open_tab }
-import ./playing { log, open_game, play, scores }
+import ./playing { log, open_game, play, scores, snips }
 import ./rules/bout { Bout, Setup }
 import ./rules/dealing { deal }
 import ./rules/game { Game }
+import ./rules/ration { Rations }
 import ./rules/rival { Rival, Thought }
 
 with test_tabs
@@ -73,8 +74,8 @@ test "a player who loses is offered the next heap, but no stronger rival" {
 
 // Opens a saved game that the right bank began, and in which both always took the first move
 // listed.
-fn open_finished(heap_number: Int, rival: Rival?) -> BrowserTab {
-  var bout = Bout(Setup { heap_number, rival, starter: :right })
+fn open_finished(heap_number: Int, rival: Rival?, rations: Rations? = none) -> BrowserTab {
+  var bout = Bout(Setup { heap_number, rival, starter: :right, rations })
   while bout.game.moves().first() is some(move) { expect bout.play(move) }
   moves = bout.moves().map(move => match move {
     :lift(id) => "\{\"lift\":{id}}"
@@ -82,7 +83,13 @@ fn open_finished(heap_number: Int, rival: Rival?) -> BrowserTab {
   })
 
   opponent = if rival is some(it) { "\"{it.name}\"" } else { "null" }
-  setup = "\{\"heap_number\":{heap_number},\"rival\":{opponent},\"starter\":\"right\"}"
+  rationing = if rations is some(it) {
+    ",\"rations\":\{\"left\":{it.left},\"right\":{it.right}}"
+  } else {
+    ""
+  }
+
+  setup = "\{\"heap_number\":{heap_number},\"rival\":{opponent},\"starter\":\"right\"{rationing}}"
   tab = open_tab("/")
   tab.store(:local, "bout", "\{\"setup\":{setup},\"moves\":[{moves.join(",")}]}")
   tab.reload()
@@ -105,4 +112,10 @@ test "at the end it's nobody's turn, and the next heap keeps the players and who
   expect scores(tab) == ["Blue £149", "Red £181"] and tab.is_disabled("Hint")
   tab.click("Next heap")
   expect tab.is_visible("Heap 1") and tab.texts(css(".to-move")) == ["Red £0"]
+}
+
+test "every way of playing on keeps each player's own ration, and fills it again" {
+  tab = open_finished(5, :mags, rations: Rations { left: 4, right: 1 })
+  tab.click(each("Replay, You first", "Next heap", "Take on Old Tom"))
+  expect log(tab).is_empty() and snips(tab) == ["4 of 4", "1 of 1"]
 }

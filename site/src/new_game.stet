@@ -3,6 +3,7 @@ import widgets/dialog { Dialog }
 import ./rules/bout { Setup }
 import ./rules/dealing { HeapNumber, last_heap }
 import ./rules/heap { Side }
+import ./rules/ration { Ration, largest_ration, usual_rations }
 import ./rules/rival { Rival }
 import ./session
 import ./words
@@ -17,10 +18,18 @@ pub view NewGame(on.close) {
   var rival = session.setup.rival
   var starter = Side.left
   var heap_number: HeapNumber? = 1 + Random.below(last_heap)
+  var is_rationed = session.setup.rations is not none
+  var rations = session.setup.rations else usual_rations
 
   fn start() {
     number = @heap_number else return
-    session.start(Setup { heap_number: number, rival: @rival, starter: @starter })
+    session.start(Setup {
+      heap_number: number,
+      rival: @rival,
+      starter: @starter,
+      rations: if @is_rationed { @rations } else { none },
+    })
+
     on.close()
   }
 
@@ -30,14 +39,51 @@ pub view NewGame(on.close) {
       <fieldset>
         <legend>"Play against"</legend>
         for choice in Rival.all {
-          <Opponent name={choice.label} is_chosen={@rival == choice} on.choose={@rival = choice}>
+          <Choice
+            group="opponent"
+            name={choice.label}
+            is_chosen={@rival == choice}
+            on.choose={@rival = choice}
+          >
             {introduction(choice)}
-          </Opponent>
+          </Choice>
         }
-        <Opponent name="A friend" is_chosen={@rival is none} on.choose={@rival = none}>
+        <Choice
+          group="opponent"
+          name="A friend"
+          is_chosen={@rival is none}
+          on.choose={@rival = none}
+        >
           "Take turns on this screen, as Blue and Red."
-        </Opponent>
+        </Choice>
       </fieldset>
+      <fieldset>
+        <legend>"Snips"</legend>
+        <div class="pair">
+          <Choice
+            group="snips"
+            name="Unlimited"
+            is_chosen={not @is_rationed}
+            on.choose={@is_rationed = false}
+          >
+            "Snip as often as you like."
+          </Choice>
+          <Choice
+            group="snips"
+            name="Rationed"
+            is_chosen={@is_rationed}
+            on.choose={@is_rationed = true}
+          >
+            "Lift when they run out."
+          </Choice>
+        </div>
+      </fieldset>
+      if @is_rationed {
+        <div class="pair">
+          <RationField owner={words.whose(@rival, :left)} ration={edit @rations.left}/>
+          <RationField owner={words.whose(@rival, :right)} ration={edit @rations.right}/>
+        </div>
+      }
       <div class="pair">
         <label>"Heap number" <input inputmode="numeric" value={edit @heap_number}/></label>
         <label>
@@ -58,15 +104,18 @@ pub view NewGame(on.close) {
   </Dialog>
 }
 
-view Opponent(name: Str, is_chosen: Bool, children: view(), on.choose) {
+view Choice(group: HtmlName, name: Str, is_chosen: Bool, children: view(), on.choose) {
   <label>
-    <input
-      type="radio"
-      name="opponent"
-      aria-label={name}
-      checked={is_chosen}
-      on.change={on.choose()}
-    />
+    <input type="radio" name={group} aria-label={name} checked={is_chosen} on.change={on.choose()}/>
     <span><b>{name}</b> <small class="muted">children()</small></span>
+  </label>
+}
+
+view RationField(owner: Str, edit ration: Ration) {
+  <label>
+    "{owner} ration"
+    <select value={edit @ration}>
+      for count in 0..=largest_ration { <option value="{count}">"{count}"</option> }
+    </select>
   </label>
 }

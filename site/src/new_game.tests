@@ -1,5 +1,5 @@
-import test_tabs { css, wait }
-import ./playing { log, open_game, play, scores }
+import test_tabs { css, open_tab, wait }
+import ./playing { log, open_game, play, scores, snips }
 
 with test_tabs
 
@@ -36,4 +36,31 @@ test "a game can't be started on a heap that doesn't exist, and Cancel keeps the
 
   tab.click("Cancel")
   expect scores(tab) == ["Blue £12", "Red £0"]
+}
+
+test "a first visit is unlimited, and a ration is from 0 to 5, and 2 unless it's changed" {
+  tab = open_tab("/")
+  expect scores(tab) == ["You £0", "Nipper £0"]
+  tab.click("New game")
+  expect tab.is_checked("Unlimited") and tab.count("Your ration") == 0
+  tab.click("Rationed")
+  expect tab.is_checked("Nipper") and not tab.is_checked("Unlimited")
+  expect tab.texts(css("option")).join("").starts_with("012345012345You")
+  tab.click("Start")
+  expect scores(tab) == ["You £0 Snips left: 2 of 2", "Nipper £0 Snips left: 2 of 2"]
+}
+
+test "the dialog opens with the game's own rations, and not with any that were canceled" {
+  tab = open_game(starter: "Red", rations: (0, 5))
+  expect snips(tab) == ["0 of 0", "5 of 5"]
+  tab.click("New game")
+  tab.type("Red’s ration", "1")
+  tab.click("Unlimited")
+  tab.click("Cancel")
+  tab.click("New game")
+  expect tab.is_checked("Rationed")
+  expect [tab.value("Blue’s ration"), tab.value("Red’s ration")] == ["0", "5"]
+  tab.click("Unlimited")
+  tab.click("Start")
+  expect scores(tab) == ["Blue £0", "Red £0"]
 }

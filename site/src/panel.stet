@@ -15,6 +15,10 @@ pub view Scores() {
         <span>{words.player(session.setup.rival, side)}</span>
         " "
         <strong>{pounds(session.game.heap.haul(side))}</strong>
+        if session.game.stock(side) is some(stock) {
+          " "
+          <small class="snips">"Snips left: {stock.snips} of {stock.ration}"</small>
+        }
       </p>
     }
   </section>

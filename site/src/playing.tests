@@ -13,6 +13,7 @@ pub fn open_game(
   heap: Int = 1,
   starter: Str? = none,
   has_touch: Bool = false,
+  rations: (Int, Int)? = none,
 ) -> BrowserTab {
   tab = open_blank_tab()
   if has_touch { tab.add_touch_screen() }
@@ -22,6 +23,13 @@ pub fn open_game(
   tab.click(against)
   tab.type("Heap number", "{heap}")
   if starter is some(player) { tab.type("First move", player) }
+  if rations is some((left, right)) {
+    (first, second) = if against == "A friend" { ("Blue’s", "Red’s") } else { ("Your", "{against}’s") }
+    tab.click("Rationed")
+    tab.type("{first} ration", "{left}")
+    tab.type("{second} ration", "{right}")
+  }
+
   tab.click("Start")
   tab
 }
@@ -41,5 +49,9 @@ pub fn play(tab: BrowserTab, move: Str) {
 }
 
 pub fn scores(tab: BrowserTab) -> List<Text> { tab.texts(css(".score")) }
+pub fn snips(tab: BrowserTab) -> List<Text> {
+  tab.texts(css(".score .snips")).map(text => text.replace("Snips left: ", ""))
+}
+
 pub fn remarks(tab: BrowserTab) -> List<Text> { tab.texts(css(".remark")) }
 pub fn log(tab: BrowserTab) -> List<Text> { tab.texts(css(".log li")) }

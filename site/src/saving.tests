@@ -100,3 +100,11 @@ test "a saved game stops short of a move that's against the rules, and nonsense 
   tab.reload()
   expect scores(tab) == ["You £0", "Nipper £0"]
 }
+
+test "a saved game with a ration that can't be chosen is ignored" {
+  tab = open_game(rations: (5, 1))
+  text = tab.stored(:local, "bout") else panic("nothing was saved")
+  tab.store(:local, "bout", text.replace("5", each("6", "-1")))
+  tab.reload()
+  expect scores(tab) == ["You £0", "Nipper £0"]
+}

@@ -41,13 +41,11 @@ pub fn report(setup: Setup, turn: Turn) -> Text {
   "{player(setup.rival, turn.before.turn)} {deed}."
 }
 
-pub fn whose_turn(setup: Setup, side: Side) -> Text {
-  if setup.rival is not none and side == :left {
-    "Your turn"
-  } else {
-    "{player(setup.rival, side)}’s turn"
-  }
+pub fn whose(rival: Rival?, side: Side) -> Text {
+  if rival is not none and side == :left { "Your" } else { "{player(rival, side)}’s" }
 }
+
+pub fn whose_turn(setup: Setup, side: Side) -> Text { "{whose(setup.rival, side)} turn" }
 
 pub fn outcome(setup: Setup, game: Game) -> Text {
   winner = game.leader() else return "It’s a draw"
