@@ -53,7 +53,9 @@ view Guidance() {
     <b>"Lift"</b>
     " a piece with a pale tag. All that hangs from it comes too, up to {crane_limit} kg."
   </p>
-  <p>"Or " <b>"snip"</b> " a hook at its ring. The arrow points to what hangs."</p>
+  if not session.game.is_bound_to_lift() {
+    <p>"Or " <b>"snip"</b> " a hook at its ring. The arrow points to what hangs."</p>
+  }
   <p class="muted">"Point or tap once to trace a move first. The more valuable haul wins."</p>
   <hr/>
   <Remarks remarks={words.survey(session.game)}/>

@@ -53,6 +53,17 @@ test "a game that was saved by the first release still comes back" {
   ]
 }
 
+// And this is what the page saved, before there were rations, after five snips on heap 7.
+const saved_before_rations = `{"setup":{"heap_number":7,"starter":"left"},"moves":[{"snip":{"from":10,"to":1}},{"snip":{"from":9,"to":6}},{"snip":{"from":7,"to":3}},{"snip":{"from":9,"to":4}},{"snip":{"from":19,"to":11}}]}`
+
+test "a game that was saved before there were rations is unlimited" {
+  tab = open_game(rations: (2, 2))
+  tab.store(:local, "bout", saved_before_rations)
+  tab.reload()
+  expect scores(tab) == ["Blue £0", "Red £0"]
+  expect log(tab).size == 5 and log(tab)[0] == "Blue snipped the tandem from the anchor."
+}
+
 test "a saved game on a heap that doesn't exist is ignored" {
   tab = open_tab("/")
   tab.store(:local, "bout", saved_by_first_release.replace("4321", each("0", "10000")))

@@ -38,7 +38,13 @@ pub fn report(setup: Setup, turn: Turn) -> Text {
     :snip(hook) => "snipped {piece(heap, hook.to)} from {piece(heap, hook.from)}"
   }
 
-  "{player(setup.rival, turn.before.turn)} {deed}."
+  note = match turn.before.toll(turn.move) {
+    some(:free) => ", with a free snip"
+    some(:won_back) => ", and won a snip back"
+    some(:spent) | none => ""
+  }
+
+  "{player(setup.rival, turn.before.turn)} {deed}{note}."
 }
 
 pub fn whose(rival: Rival?, side: Side) -> Text {
@@ -88,6 +94,14 @@ pub fn survey(game: Game) -> List<Remark> {
     })
   }
 
+  if game.is_bound_to_lift() {
+    return remarks + [Remark { text: "You’re out of snips, so you have to lift.", tone: :risky }]
+  }
+
+  if game.is_out_of_snips() {
+    remarks.push(Remark { text: "You’re out of snips and can’t lift, so your snip is free." })
+  }
+
   (safe, hooks) = (safe_waits(game).size, game.heap.hooks.size)
   remarks.push(match safe {
     0 if hooks == 0 => Remark { text: "No hooks are left, so you have to lift.", tone: :risky }
@@ -104,13 +118,40 @@ pub fn forecast(setup: Setup, game: Game, move: Move) -> List<Remark> {
     return [Remark { text, tone: :refused }]
   }
 
+  if move is :snip(_) and game.is_bound_to_lift() {
+    return [
+      Remark {
+        text: "You can’t snip: you have none left, and there’s a lift to make.",
+        tone: :refused,
+      },
+    ]
+  }
+
   next = game.after(move)
   effects = match move {
     :lift(_) => effects_of_lift(game, move)
     :snip(hook) => effects_of_snip(game, hook)
   }
 
-  effects.map(text => Remark { text }) + [reply(setup, next, is_a_wait: move is :snip(_))]
+  (effects + effects_on_snips(setup, game, move, next)).map(text => Remark { text })
+    + [reply(setup, next, is_a_wait: move is :snip(_))]
+}
+
+fn effects_on_snips(setup: Setup, game: Game, move: Move, next: Game) -> List<Text> {
+  var effects = List<Text>()
+  if game.toll(move) is some(toll) and next.stock(game.turn) is some(stock) {
+    effects.push(match toll {
+      :spent => "Spends a snip, leaving {stock.snips} of {stock.ration}."
+      :won_back => "Wins a snip back, leaving {stock.snips} of {stock.ration}."
+      :free => "This snip is free, as there are none left and nothing can be lifted."
+    })
+  }
+
+  if next.is_bound_to_lift() {
+    effects.push("{player(setup.rival, next.turn)} would be out of snips, and would have to lift.")
+  }
+
+  effects
 }
 
 fn effects_of_lift(game: Game, lift: Move) -> List<Text> {

@@ -1,5 +1,6 @@
 import ./rules/dealing { HeapNumber, deal }
-import ./rules/samples { Jumble, game_of, heap_of, snip }
+import ./rules/ration { Rations }
+import ./rules/samples { Jumble, game_of, heap_of, rationed, snip, with_snips }
 import ./rules/scrap { Kind }
 
 const against_mags = Setup { heap_number: 1, rival: :mags, starter: :left }
@@ -57,6 +58,15 @@ test "a survey tells of any prize on offer, and counts the safe waits" {
     == ["No hooks are left, so you have to lift."]
 }
 
+test "a survey tells a player who's out of snips to lift, with or without hooks, and names any prize" {
+  game = game_of([(:cup, 0), (:pram, 2), (:churn, 4)], hooks: [(1, 0)])
+  expect survey(with_snips(game, 0, 1)).map(remark => remark.text)
+    == ["Lifting the pram would bring in £46.", "You’re out of snips, so you have to lift."]
+  expect survey(with_snips(game, 1, 0).after(snip(1, 0))).map(remark => remark.text)
+    == ["You’re out of snips, so you have to lift."]
+  expect survey(with_snips(game, 1, 0)) == survey(game)
+}
+
 test "treasure isn't called lost while another hook still holds it" {
   game = game_of([(:cup, 0), (:pram, 2), (:anchor, 4)], hooks: [(1, 0), (2, 0)])
   expect forecast(two_people, game, snip(1, 0)).map(remark => remark.text)
@@ -95,6 +105,19 @@ fn hindsight(game: Game, move: Move) -> List<Text> {
   }
 
   other = if game.turn == :left { "Red" } else { "Blue" }
+  if game.stock(game.turn) is some(had) and next.stock(game.turn) is some(has) {
+    leaving = "leaving {has.snips} of {has.ration}."
+    if has.snips < had.snips { lines.push("Spends a snip, {leaving}") }
+    if has.snips > had.snips { lines.push("Wins a snip back, {leaving}") }
+    if has.snips == had.snips and move is :snip(_) {
+      lines.push("This snip is free, as there are none left and nothing can be lifted.")
+    }
+  }
+
+  if next.stock(next.turn)?.snips == 0 and not next.lifts().is_empty() {
+    lines.push("{other} would be out of snips, and would have to lift.")
+  }
+
   opening = if move is :snip(_) { "A safe wait. " } else { "" }
   var ending = "{opening}{other} would have no prize to lift.", best = 19
   for id in now.ids() {
@@ -124,11 +147,12 @@ fn expect_true_forecasts(take game: Game, picks: [u8]) {
 
 test "a forecast is what making the move shows, all through a game" (
   number: HeapNumber,
+  rations: Rations?,
   picks: [u8; 37],
 ) {
-  expect_true_forecasts(Game { heap: deal(number), turn: :left }, picks)
+  expect_true_forecasts(rationed(Game { heap: deal(number), turn: :left }, rations), picks)
 }
 
-test "that holds on odd heaps too" (jumble: Jumble, picks: [u8; 14]) {
-  expect_true_forecasts(jumble.game(), picks)
+test "that holds on odd heaps too" (jumble: Jumble, rations: Rations?, picks: [u8; 14]) {
+  expect_true_forecasts(rationed(jumble.game(), rations), picks)
 }
