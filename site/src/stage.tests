@@ -1,5 +1,7 @@
 import test_tabs { BrowserTab, TestColor, css, wait }
+import ./picture/geometry { snip_at }
 import ./playing { log, open_game, open_on_phone, play, remarks, scores }
+import ./rules/heap { Side }
 
 with test_tabs
 
@@ -79,6 +81,55 @@ test "the safe waits are counted, and marked when asked for" {
   wait(300ms)
   expect is_green(ring_color(tab, "Snip the brass bell from the safe"))
   expect is_amber(ring_color(tab, "Snip the bathtub from the tandem"))
+}
+
+// How many of the rings on the page have a color.
+fn count_rings(tab: BrowserTab, has_color: fn(TestColor) -> Bool) -> Int {
+  var count = 0
+  for at in 1..=tab.count(css(".ring")) {
+    snip = tab.attribute(css(".ring:nth-child({at} of .ring)"), "aria-label") else panic("no label")
+    if has_color(color_near(tab, snip, 0.0, -9.0)) { count += 1 }
+  }
+
+  count
+}
+
+test "rings are dark while their player has to lift, and a free snip can be marked safe" {
+  set_time_limit(120s)
+  tab = open_game(heap: 7, rations: (0, 0))
+  tab.resize(1700, 1000)
+  tab.press("s")
+  tab.press("escape")
+  wait(300ms)
+  expect count_rings(tab, is_dark) == 17
+  for piece in ["oil drum", "delivery bike", "bathtub"] { play(tab, "Lift the {piece}") }
+  tab.press("escape")
+  wait(300ms)
+  expect (count_rings(tab, is_green), count_rings(tab, is_amber)) == (9, 1)
+}
+
+// What's in each of the five places on a bank, and a sixth below them.
+fn bank(tab: BrowserTab, side: Side) -> Text {
+  unit = tab.bounding_box(css("#scene")).width / width
+  List
+    .filled_by(6, place => {
+      at = (snip_at(side, place) + point(22.0, 0.0)) * unit
+      match tab.color_at(css("#scene"), at.x, at.y).a {
+        255 => "X"
+        0 => "."
+        else => "x"
+      }
+    })
+    .join("")
+}
+
+test "each bank shows its player's ration, with the spent snips faded" {
+  tab = open_game()
+  wait(300ms)
+  expect [bank(tab, :left), bank(tab, :right)] == ["......", "......"]
+  rationed = open_game(rations: (2, 5))
+  play(rationed, "Snip the anchor from the milk churn")
+  expect [bank(rationed, :left), bank(rationed, :right)] == ["Xx....", "XXXXX."]
 }
 
 test "on a phone, one tap only traces, and a second on the same thing makes the move" {

@@ -29,6 +29,11 @@ pub const bed_y = 822.0
 pub const left_wall: F64 = heap_left - 10.0
 pub const right_wall: F64 = width - left_wall
 
+// Where each of a player's snips hangs on the wall of their bank, counting down from 0.
+pub fn snip_at(side: Side, place: Int) -> Point {
+  point(if side == :left { 50.0 } else { width - 50.0 }, bank_y + 62.0 + 68.0 * F64(place))
+}
+
 // The middle of a skip's rim.
 pub fn skip_at(side: Side) -> Point {
   point(if side == :left { 82.0 } else { width - 82.0 }, bank_y - 62.0)

@@ -1,8 +1,9 @@
-// Paints the crane and the skips.
+// Paints the crane, the skips and the players' snips.
 import browser
 import ../rules/heap { Side }
+import ../rules/ration { Stock }
 import ../rules/scrap { crane_limit }
-import ./geometry { beam_y, point, skip_at }
+import ./geometry { beam_y, point, skip_at, snip_at }
 import ./pen { Pen, fill, line, placed, write }
 import ./scene { Crane }
 import ./shapes { Color, circle, good, ink, mix, paper, plate, refused, repeated }
@@ -48,6 +49,18 @@ pub fn paint_skip(pen: Pen, side: Side) {
     line(pen, mix(color, ink, 0.35), 3.0, repeated(4, n => "M{-33.0 + 22.0 * n} 10 V56 "))
     solid(pen, mix(color, paper, 0.35), plate(0.0, 2.0, 126.0, 10.0, 3.0))
   })
+}
+
+// Each snip of a ration is a pair of shears on a plate. Those that have been spent are faded.
+pub fn paint_stock(pen: Pen, side: Side, stock: Stock) {
+  for place in 0..stock.ration {
+    placed(pen, snip_at(side, place), () => {
+      pen.global_alpha = if place < stock.snips { 1.0 } else { 0.3 }
+      fill(pen, ink, plate(0.0, 0.0, 58.0, 60.0, 10.0))
+      line(pen, 0xdfe6ea, 5.0, "M-8 9 L12 -21 M8 9 L-12 -21")
+      line(pen, side_color(side), 4.5, circle(-12.0, 15.0, 7.0) + circle(12.0, 15.0, 7.0))
+    })
+  }
 }
 
 fn solid(pen: Pen, color: Color, path: Str) {

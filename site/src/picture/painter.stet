@@ -7,13 +7,14 @@ import ./chains { Curve, ring_radius }
 import ./flourishes { paint_flourish }
 import ./geometry { point }
 import ./layout { tag_at }
-import ./machinery { paint_crane, paint_skip }
+import ./machinery { paint_crane, paint_skip, paint_stock }
 import ./pen { Pen, fill, line, placed, text_width, write }
 import ./scene { Chain, Scene, Sprite }
 import ./shapes { Color, Shape, circle, good, ink, mix, oval, paper, plate, risky }
 
 const gloom: Color = 0x1f2e35
 const chain_color: Color = 0xd9cdb4
+const barred_color: Color = 0x8695a0
 
 pub fn paint(pen: Pen, scene: Scene, label_scale: F64) {
   // What's lit up goes in front.
@@ -24,7 +25,11 @@ pub fn paint(pen: Pen, scene: Scene, label_scale: F64) {
   }
 
   paint_tangle(pen, scene, label_scale)
-  for side in Side.all { paint_skip(pen, side) }
+  for side in Side.all {
+    paint_skip(pen, side)
+    if scene.stocks is some(stocks) { paint_stock(pen, side, stocks.of(side)) }
+  }
+
   paint_crane(pen, scene.crane)
   if scene.flourish is some(flourish) { paint_flourish(pen, flourish) }
 }
@@ -126,6 +131,15 @@ fn wire(pen: Pen, color: Color, width: F64, path: Str) {
 
 // The ring's arrow points to the piece that hangs.
 fn paint_ring(pen: Pen, chain: Chain, plain: Color) {
+  arrow = "M-6 0 H6 M1 -5.5 L6.5 0 L1 5.5"
+
+  // A barred ring is hollow, so that it still looks barred in a trace's colors.
+  if chain.is_barred {
+    fill(pen, ink, circle(0.0, 0.0, ring_radius + 1.5))
+    line(pen, chain.color else barred_color, 2.0, circle(0.0, 0.0, ring_radius - 1.0) + arrow)
+    return
+  }
+
   color = chain.color else match chain.mark {
     some(:safe) => good
     some(:unsafe) => risky
@@ -136,5 +150,5 @@ fn paint_ring(pen: Pen, chain: Chain, plain: Color) {
   if chain.mark == :safe { wire(pen, good, 2.5, circle(0.0, 0.0, ring_radius + 4.0)) }
   fill(pen, ink, circle(0.0, 0.0, ring_radius + 1.5))
   fill(pen, color, circle(0.0, 0.0, ring_radius - 1.0))
-  line(pen, ink, 3.0, "M-6 0 H6 M1 -5.5 L6.5 0 L1 5.5")
+  line(pen, ink, 3.0, arrow)
 }

@@ -1,6 +1,7 @@
 // All that one frame shows in front of the backdrop, as a plain value.
 import ../rules/game { Game }
 import ../rules/heap { Side }
+import ../rules/ration { Stocks }
 import ../rules/scrap { Kind, pounds }
 import ../rules/tangle { Hook }
 import ./chains { Curve, bows, curve }
@@ -25,12 +26,14 @@ pub fn Sprite.tag(self) -> Tag {
 // Whether snipping a chain would be a safe wait.
 pub type Mark = safe | unsafe
 
+// A barred ring is one that the player to move can't snip, since they have to lift.
 pub data Chain {
   hook: Hook,
   bow: Point,
   color: Color? = none,
   opacity: F64 = 1.0,
   has_ring: Bool = true,
+  is_barred: Bool = false,
   mark: Mark? = none,
 }
 
@@ -46,6 +49,7 @@ pub data Scene {
   sprites: List<Sprite>,
   chains: List<Chain>,
   crane: Crane,
+  stocks: Stocks?,
   flourish: Flourish? = none,
 }
 
@@ -67,6 +71,7 @@ pub fn still(game: Game) -> Scene {
     sprites.push(Sprite { kind: heap.pieces[id].kind, pose, shade, has_tag: heap.holds(id) })
   }
 
-  chains = bows(heap, placed).map((hook, bow) => Chain { hook, bow })
-  Scene { sprites, chains, crane: Crane { driver: game.turn } }
+  is_barred = game.is_bound_to_lift()
+  chains = bows(heap, placed).map((hook, bow) => Chain { hook, bow, is_barred })
+  Scene { sprites, chains, crane: Crane { driver: game.turn }, stocks: game.stocks }
 }

@@ -16,7 +16,7 @@ pub fn traced(take scene: Scene, game: Game, move: Move) -> Scene {
 
       if game.heap.can_grip(id) { scene.crane.reading = game.heap.weight(load) }
     }
-    :snip(hook) if game.allows(move) => {
+    :snip(hook) if game.is_in_canal(move) => {
       for id in [hook.from, hook.to] { scene.sprites[id].glow = paper }
     }
     else => return scene

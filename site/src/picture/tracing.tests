@@ -1,4 +1,4 @@
-import ../rules/samples { Jumble, game_of, snip }
+import ../rules/samples { Jumble, game_of, snip, with_snips }
 import ./scene { still }
 
 // The pram lies on the racing bike, and is hooked to the cone. The safe is hooked to the anchor.
@@ -31,6 +31,15 @@ test "a snip marks its own chain, its ends, and the prize that it would free" {
   scene = trace_of(snip(3, 4))
   expect scene.sprites.map(sprite => sprite.glow) == [none, none, none, some(risky), some(paper)]
   expect scene.chains.map(chain => chain.color) == [none, some(refused)]
+}
+
+test "a snip that's refused is barred, is never safe, and is traced with no prize" {
+  game = with_snips(sample(), 0, 1)
+  scene = traced(with_safe_marks(still(game), game), game, snip(3, 4))
+  expect scene.chains.all(chain => chain.is_barred and chain.mark == :unsafe)
+  expect scene.sprites.map(sprite => sprite.glow) == [none, none, none, some(paper), some(paper)]
+  expect scene.chains.map(chain => chain.color) == [none, some(refused)]
+  expect not still(with_snips(sample(), 1, 0)).chains.any(chain => chain.is_barred)
 }
 
 test "a still scene shades just the buried pieces, and has a chain for each hook" {
