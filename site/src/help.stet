@@ -2,6 +2,7 @@
 import widgets/dialog { Dialog }
 import widgets/shortcuts
 import ./commands
+import ./rules/ration { big_load, largest_ration }
 import ./rules/scrap { crane_limit, pounds, prize_value }
 
 pub view Help(on.close) {
@@ -25,6 +26,16 @@ pub view Help(on.close) {
     <p>
       "A prize is a load worth {pounds(prize_value)} or more, and the trace shows in amber the best one that a move would leave. "
       "A snip that leaves none is a safe wait. Try not to be the one who runs out of them."
+    </p>
+    <h3>"Rationed snips"</h3>
+    <p>
+      "In New game, you can give each player their own ration of snips, from 0 to {largest_ration}. "
+      "A snip spends one. A lift of {big_load} or more pieces, of any kind, wins one back, but never "
+      "above your ration. Unspent snips are worth nothing."
+    </p>
+    <p>
+      "With none left you have to lift if you can, even at a loss, and the rings go dark. If you "
+      "have none and can’t lift either, your snip is free. While you have any, you always pay."
     </p>
     <h3>"Keys"</h3>
     <p>"The arrow keys move around the heap, and Enter lifts or snips."</p>

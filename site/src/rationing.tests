@@ -1,5 +1,4 @@
-// Whole rationed games, as the page shows them. All are on heap 7, against a friend, with Blue
-// first.
+// Rationed games, as the page shows them. All are on heap 7, with the left bank first.
 import test_tabs { BrowserTab, becomes_true, css, open_tab }
 import ./playing { log, open_game, play, remarks, scores, snips }
 
@@ -132,4 +131,34 @@ test "an unlimited game shows no count, and allows a fifth snip" {
   tab = after(none, four_snips + [tandem])
   expect scores(tab) == ["Blue £0", "Red £0"]
   expect log(tab).size == 5 and log(tab)[0] == "Blue snipped the tandem from the anchor."
+}
+
+test "a rival spends its own snips, and Undo gives both players theirs back" {
+  set_time_limit(120s)
+  tab = open_game(against: "Mags", heap: 7, rations: (1, 3))
+  tab.set_reduced_motion(true)
+  play(tab, "Lift the pram")
+  expect log(tab).size == 2 and log(tab)[0].starts_with("Mags snipped")
+  expect snips(tab) == ["1 of 1", "2 of 3"]
+  play(tab, tandem)
+  expect log(tab).size == 4 and snips(tab)[0] == "0 of 1"
+  tab.click("Undo")
+  expect snips(tab) == ["1 of 1", "2 of 3"]
+  tab.click("Undo")
+  expect snips(tab) == ["1 of 1", "3 of 3"]
+}
+
+test "a refused snip can be traced by a tap, but not confirmed" {
+  tab = open_game(heap: 7, has_touch: true, rations: (0, 0))
+  for _ in 0..2 { tab.tap(tandem) }
+  expect tab.texts(css(".trace h2")) == [tandem] and tab.count(css("#confirm")) == 0
+  expect tab.is_disabled("Undo")
+}
+
+test "How to play explains rations" {
+  tab = after((2, 2), [])
+  tab.click("How to play")
+  for rule in ["from 0 to 5", "3 or more pieces", "have to lift", "your snip is free"] {
+    expect tab.has_text(css(".help"), rule)
+  }
 }
