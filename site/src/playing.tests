@@ -24,7 +24,12 @@ pub fn open_game(
   tab.type("Heap number", "{heap}")
   if starter is some(player) { tab.type("First move", player) }
   if rations is some((left, right)) {
-    (first, second) = if against == "A friend" { ("Blue’s", "Red’s") } else { ("Your", "{against}’s") }
+    (first, second) = if against == "A friend" {
+      ("Blue’s", "Red’s")
+    } else {
+      ("Your", "{against}’s")
+    }
+
     tab.click("Rationed")
     tab.type("{first} ration", "{left}")
     tab.type("{second} ration", "{right}")
@@ -49,6 +54,7 @@ pub fn play(tab: BrowserTab, move: Str) {
 }
 
 pub fn scores(tab: BrowserTab) -> List<Text> { tab.texts(css(".score")) }
+
 pub fn snips(tab: BrowserTab) -> List<Text> {
   tab.texts(css(".score .snips")).map(text => text.replace("Snips left: ", ""))
 }

@@ -63,6 +63,11 @@ pub fn Scene.with_magnet(self, magnet: Point) -> Scene {
 
 // The heap as it lies between moves.
 pub fn still(game: Game) -> Scene {
+  // Until the game is over, just the rings that can't be snipped are barred.
+  claim every chain in result.chains {
+    game.is_over() or chain.is_barred == not game.allows(:snip(chain.hook))
+  }
+
   heap = game.heap
   placed = poses(heap)
   var sprites = List<Sprite>()

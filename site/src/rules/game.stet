@@ -97,7 +97,17 @@ pub fn Game.moves(self) -> List<Move> {
   // Nobody is ever stuck.
   claim result.is_empty() == @is_over()
 
-  @lifts() + @snips()
+  (lifts, snips) = (@lifts(), @snips())
+  prove every move in lifts { move is :lift(_) and @allows(move) }
+  prove every move in snips { move is :snip(_) and @allows(move) }
+
+  // A snip is only ever refused to a player who has a lift instead.
+  prove if @is_bound_to_lift() { not lifts.is_empty() }
+  prove if snips.is_empty() and not @is_over() and not @is_bound_to_lift() {
+    @heap.hooks.is_empty()
+  }
+
+  lifts + snips
 }
 
 // What a move adds to the haul of the player who makes it.
@@ -196,6 +206,36 @@ pub fn Game.after(self, move: Move) -> Game {
   var next = self
   _ = next.play(move)
   next
+}
+
+// What the trace and the log say of a move's snips is what happens to them.
+pub proof fn toll_is_true(before: Game, move: Move, after: Game) {
+  require after.comes_of(before, move)
+  claim if before.stocks is none { before.toll(move) is none }
+  claim if before.stock(before.turn) is some(was) and after.stock(before.turn) is some(now) {
+    (before.toll(move) == :spent) == (now.snips == was.snips - 1)
+      and (before.toll(move) == :won_back) == (now.snips == was.snips + 1)
+      and (before.toll(move) == :free) == (move is :snip(_) and now.snips == was.snips)
+  }
+}
+
+// Rations never cost anyone a lift, or a snip that they have. Nor do they change what a move does
+// to the heap and the hauls.
+pub proof fn rations_only_refuse_snips(game: Game, move: Move) {
+  spec unlimited = Game { ..game, stocks: none }
+  claim if move is :lift(_) or game.stock(game.turn)?.snips != 0 {
+    game.allows(move) == unlimited.allows(move)
+  }
+
+  claim if game.allows(move) { game.after(move).heap == unlimited.after(move).heap }
+}
+
+// Nobody dodges a lift by snipping for nothing.
+pub proof fn no_free_wait(before: Game, hook: Hook, after: Game, id: Int) {
+  require after.comes_of(before, :snip(hook)) and before.allows(:lift(id))
+  claim if before.stock(before.turn) is some(was) {
+    after.stock(before.turn) is some(now) and now.snips < was.snips
+  }
 }
 
 // Every game ends: however it's played, it has at most one move for each piece and each hook.

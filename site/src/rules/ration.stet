@@ -23,7 +23,9 @@ pub fn Stocks.full(rations: Rations) -> Stocks {
   }
 }
 
-pub fn Stocks.of(self, side: Side) -> Stock { if side == :left { @left } else { @right } }
+pub fn Stocks.of(self, side: Side) -> Stock {
+  if side == :left { @left } else { @right }
+}
 
 // What a move does about its player's snips, and what that adds to them.
 pub table Toll | change: Int {
