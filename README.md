@@ -2,8 +2,8 @@
 
 A game for two, with one magnet crane and a tangled heap of canal scrap. Lift one thing, and up
 comes everything that's hooked to it. Play one of three rivals or a friend, on any of 9,999 numbered
-heaps. It's a web page that draws on a 2D canvas, written in Stet. Stet's pages are experimental,
-and this one has only been tried in Chromium.
+heaps, with unlimited or rationed snips. It's a web page that draws on a 2D canvas, written in Stet.
+Stet's pages are experimental, and this one has only been tried in Chromium.
 
     stet run --watch    # serves it at http://127.0.0.1:8080
     stet test           # needs Node 22.15 or later, and Chromium
@@ -66,12 +66,17 @@ visit is Unlimited, and so is a game that was saved before there were rations.
   player who has snips always pays, even when they can't lift.
 - Unspent snips are worth nothing. Undo and a reload bring back both counts.
 
-Each player's snips are shown by their score, and drawn on their bank with the spent ones faded. A
-trace says when its move spends a snip, wins one back, is free or is refused, and when it would leave
-the other player bound to lift. Rings that can't be snipped are dark, and can still be traced. A
-refused snip is never a safe wait, though a free one can be. The list of moves notes free snips and
-snips won back. The rivals and Hint reckon with both players' snips, and never count on a wait by a
-player who couldn't snip then.
+Each player's snips are shown by their score. They're also drawn on their bank, with the spent ones
+faded, unless the window is so narrow that it leaves out the banks. A trace says when its move spends
+a snip, wins one back, is free or is refused, and when it would leave the other player bound to lift.
+While the player to move has to lift, even if that's a rival, the rings are dark and hollow, and can
+still be traced. A refused snip is never a safe wait, though a free one can be. With nothing traced,
+the panel tells a player who's out of snips that they have to lift, or that their snip is free. The
+list of moves notes free snips and snips won back. How to play explains rations in either kind of
+game.
+
+The rivals and Hint reckon with both players' snips, and never count on a wait by a player who
+couldn't snip then. In an Unlimited game they make the moves that they did before there were rations.
 
 ## What's proved
 
@@ -87,9 +92,20 @@ the claims are in site/src/rules.
   It leaves just the hooks whose ends both stay. A snip removes that one hook and nothing else.
 - No move brings up more than the limit, takes anything from a skip, or changes the other player's
   haul. A refused move changes nothing, and any other passes the turn.
-- Until the game is over, the player to move has a move. Every game ends, within a move for each
-  piece and each hook. If only iron lay on top of other things, none is left in the canal by then.
+- Whatever the rations, the player to move has a move until the game is over. Every game ends, within
+  a move for each piece and each hook. If only iron lay on top of other things, none is left in the
+  canal by then.
 - A skip lists what its player took, and adds up to their haul. The leader is whoever's is worth more.
+
+**Rations**
+
+- Each player starts with their own ration, whoever moves first. Their snips are never below zero or
+  above it. The type that holds them says so, and the page checks it wherever that isn't proved.
+- A snip spends one if its player has one, and a lift of three or more pieces wins one back, up to the
+  ration. No move changes the other player's snips, or either ration.
+- Until the game is over, a hook in the canal can be snipped unless the player has no snips and has a
+  lift. So nobody who could lift gets a rationed snip for nothing.
+- Rations never refuse a lift, or change what an allowed move does to the heap and the hauls.
 
 **The trace.** These are the facts that it's made from. Putting them into words and drawing them
 are only tested.
@@ -98,8 +114,10 @@ are only tested.
 - A lift uncovers just the pieces that had nothing but its load over them, and a snip uncovers none.
 - The loads that a snip is said to lighten are just those of exposed iron whose weight it changes,
   and none gets heavier. A piece that isn't iron and hangs from nothing stays in the mud for good.
-- The safe waits are exactly the snips that leave no prize, and just their rings are marked safe. No
-  lift is worth more than the one that's picked as best.
+- The safe waits are exactly the allowed snips that leave no prize, and just their rings are marked
+  safe. No lift is worth more than the one that's picked as best.
+- A move is said to spend a snip, to win one back or to be a free snip just when it is. Until the game
+  is over, a ring is marked to be drawn dark just when its snip would be refused.
 - Each piece and hook in the canal has a place to point at, and nothing else has. A piece is stacked
   at a higher level than any that it buries. Where those are drawn is only tested.
 
@@ -117,8 +135,9 @@ are only tested.
 - A rival weighs up every lift and snip that's allowed, and has one to play until the game is over.
 - Each step of its thinking ends, and leaves one move fewer to try. How long that takes isn't proved.
 - When it has finished, no move is sure of a greater lead than the one that it picked, as far ahead
-  as it looks. On the last turns that it looks at, it tries only lifts, and takes any hook as a
-  chance to wait. Leads beyond £1,000,000 aren't told apart.
+  as it looks. On the last turns that it looks at, it tries only lifts. There it takes any snip
+  that's allowed, given both players' snips by then, as a chance to wait, and looks no further along
+  that line. Leads beyond £1,000,000 aren't told apart.
 - Hint never asks any rival but the one that looks furthest. This rests on Stet's experimental model
   of a page. That the page shows the answer, and that the chosen rival is the one who plays, are only
   tested.
@@ -128,7 +147,11 @@ are only tested.
 - The deal, on all 9,999 heaps. Each matches a recorded fingerprint, fits the canal, has a loop,
   offers no prize on the first move, and has only iron on top of other things.
 - The figures 100 kg and £20, and each piece's weight and value. The claims take them from the code.
-- That each rival beats the one before, over a few heaps, and which of two equal moves it likes.
+- That each rival beats the one before, over a few heaps, with unlimited snips and with two each, and
+  which of two equal moves it likes. Their moves in some Unlimited games match a record that was made
+  before there were rations.
+- That New game, Replay, Next heap and Take on pass on the rations, and that an older saved game opens
+  as Unlimited.
 - That a forecast's words are what making the move shows, for every move of some drawn games.
 - That the arrow keys can get to every piece and ring, in some drawn games.
 - That the trace only names what's still in the canal, that what's shown is the bout but for the move
@@ -139,14 +162,14 @@ are only tested.
   them, and no real stylus has been tried.
 
 As it runs, the page checks that each move it makes is the one that's traced, and that it only takes
-a saved game whose heap number is from 1 to 9,999. The deal throws away heaps until one fits and
-opens well, and only the tests show that it finds one.
+a saved game whose heap number is from 1 to 9,999, and whose rations are from 0 to 5. The deal throws
+away heaps until one fits and opens well, and only the tests show that it finds one.
 
 ## The code
 
 | In site/src | What it has |
 |-|-|
-| rules/ | The heap, the turns, the advice, the rivals and the deal. It has no vars or views. |
+| rules/ | The heap, the turns, the rations, the advice, the rivals and the deal. It has no vars or views. |
 | picture/ | A game becomes a `Scene`, which is a plain value, and the painter puts that on the canvas. |
 | session.stet | The state: the bout, the move that's being traced, and the one that's being acted out. |
 | stage.stet | The canvases, with a clear button over each piece and ring. |
