@@ -2,13 +2,22 @@
 
 A game for two, with one magnet crane and a tangled heap of canal scrap. Lift one thing, and up
 comes everything that's hooked to it. Play one of three rivals or a friend, on any of 9,999 numbered
-heaps, with unlimited or rationed snips. It's a web page that draws on a 2D canvas, written in Stet.
-Stet's pages are experimental, and this one has only been tried in Chromium.
+heaps, with a choice of cranes, and unlimited or rationed snips. It's a web page that draws on a 2D
+canvas, written in Stet. Stet's pages are experimental, and this one has only been tried in Chromium.
 
     stet run --watch    # serves it at http://127.0.0.1:8080
     stet test           # needs Node 22.15 or later, and Chromium
     stet prove
     stet release        # writes the site to site/dist
+
+## A question for the owner
+
+**Should there be cranes of 60 and 70 kg, if they leave iron in the canal?** You asked for 60 to 150 kg,
+and New game offers 80 to 150. Every heap has the safe, which is iron and weighs 80 kg, and most have
+the 65 kg bathtub. A smaller crane could never lift the safe, and its games would never end. That
+breaks your earlier rule that there's always a move, and that every game ends with all the iron lifted.
+To have those two cranes, a game could end once all the exposed iron is too heavy even by itself. The
+safe would then always stay behind, and at 60 kg so would the bathtub, and perhaps what's under it.
 
 ## How to play
 
@@ -38,8 +47,10 @@ pressing Start is confirmation enough. Two tabs play separately, and the one tha
 
 - On your turn you lift an exposed iron piece, or snip one hook. You can't pass.
 - A lift brings up everything that's reachable through hooks, once each, even in a loop.
-- A load of more than 100 kg is refused, and it's still your turn.
+- A load that's over the crane's limit is refused, and it's still your turn. One of just that weight
+  is lifted.
 - When there's no exposed iron left, the more valuable haul wins. Equal hauls draw.
+- The player to move has a move until then, and every game ends with all the iron lifted.
 
 The brief left these open, so they were decided here.
 
@@ -50,6 +61,18 @@ The brief left these open, so they were decided here.
 - Treasure and rubbish aren't iron, and only come up on a hook. Rubbish is worth less than nothing.
 - A *prize* is a load that can be lifted and is worth £20 or more. A *safe wait* is a snip that
   leaves no prize. It looks one move ahead, so a safe wait can still be a poor move.
+
+### The crane
+
+In **New game**, the crane's limit is from 80 to 150 kg in steps of 10, with either kind of snips. Both
+players share it, and it never changes during a game. The dialog opens with the current game's limit.
+Replay, Next heap, Take on, Undo and a reload keep it. A first visit has 100 kg, and so does a game
+that was saved before there was a choice. Start and Cancel stay in view while the dialog scrolls.
+
+The trace and its gauge, the dial, the panel, How to play, prizes, safe waits, the rivals and Hint all
+go by the chosen limit. One other than 100 kg is shown beside the heap's number, as in "Heap 7 · 150 kg".
+A heap number gives the same heap with any crane, so a big one may offer a prize on the first move, and
+a small one no lift.
 
 ### Rationed snips
 
