@@ -57,7 +57,7 @@ test "a player who loses is offered the next heap, but no stronger rival" {
   set_time_limit(120s)
   tab = open_game(against: "Nipper")
   tab.set_reduced_motion(true)
-  var game = Game { heap: deal(1), turn: :left }
+  var game = Game { heap: deal(1), turn: :left, limit: 100 }
   while game.moves().first() is some(move) {
     play(tab, words.order(game.heap, move))
     var thought = Thought(game.after(move), :nipper)

@@ -3,7 +3,8 @@ import widgets/dialog { Dialog }
 import widgets/shortcuts
 import ./commands
 import ./rules/ration { big_load, largest_ration }
-import ./rules/scrap { crane_limit, pounds, prize_value }
+import ./rules/scrap { pounds, prize_value }
+import ./session
 
 pub view Help(on.close) {
   <Dialog class="help" aria-label="How to play" on.close={on.close()}>
@@ -15,7 +16,7 @@ pub view Help(on.close) {
     <p>
       "Pick an iron piece with nothing over it. Those have pale tags. Everything that hangs from it "
       "comes too, even if it’s buried or isn’t iron, and a loop of hooks is counted once. The crane "
-      "refuses more than {crane_limit} kg, and then it’s still your turn. Rubbish counts against you."
+      "refuses more than {session.game.limit} kg, and then it’s still your turn. Rubbish counts against you."
     </p>
     <h3>"Snip"</h3>
     <p>

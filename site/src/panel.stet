@@ -1,7 +1,7 @@
 // What's written beside the picture: the score, the trace of a move, and the moves so far.
 import icons { Icon }
 import ./rules/heap { Side }
-import ./rules/scrap { crane_limit, pounds }
+import ./rules/scrap { pounds }
 import ./session
 import ./words { Remark }
 
@@ -51,7 +51,7 @@ pub view Trace() {
 view Guidance() {
   <p>
     <b>"Lift"</b>
-    " a piece with a pale tag. All that hangs from it comes too, up to {crane_limit} kg."
+    " a piece with a pale tag. All that hangs from it comes too, up to {session.game.limit} kg."
   </p>
   if not session.game.is_bound_to_lift() {
     <p>"Or " <b>"snip"</b> " a hook at its ring. The arrow points to what hangs."</p>
@@ -63,14 +63,15 @@ view Guidance() {
 
 view Load(id: Int) {
   live heap = session.game.heap
+  live limit = session.game.limit
   live load = if @heap.holds(id) { @heap.load(id) } else { [] }
   live weight = @heap.weight(@load)
 
-  <p class="totals" class.refused={@weight > crane_limit}>
+  <p class="totals" class.refused={@weight > @limit}>
     <strong>{pounds(@heap.value(@load))}</strong>
     " "
-    <span>"{@weight} of {crane_limit} kg"</span>
-    <span class="gauge"><span style.width="{min(100 * @weight / crane_limit, 100)}%"></span></span>
+    <span>"{@weight} of {@limit} kg"</span>
+    <span class="gauge"><span style.width="{min(100 * @weight / @limit, 100)}%"></span></span>
   </p>
   <ul class="load">
     for piece in @load {

@@ -100,7 +100,7 @@ pub fn attempt(move: Move) {
     hover(move)
   } else if @game.allows(move) {
     make(move)
-  } else if move is :lift(id) and @game.heap.obstacle(id) == :too_heavy {
+  } else if move is :lift(id) and @game.heap.obstacle(id, @game.limit) == :too_heavy {
     act_out(Show(@game, move))
   }
 }

@@ -4,7 +4,7 @@ import ./rules/bout { Setup, Turn }
 import ./rules/game { Game, Move }
 import ./rules/heap { Heap, Side }
 import ./rules/rival { Rival }
-import ./rules/scrap { crane_limit, pounds }
+import ./rules/scrap { Limit, pounds }
 import ./rules/tangle { Hook }
 
 pub fn player(rival: Rival?, side: Side) -> Text {
@@ -61,10 +61,10 @@ pub fn outcome(setup: Setup, game: Game) -> Text {
 }
 
 // Why the crane won't lift a piece, if it won't.
-pub fn refusal(heap: Heap, id: Int) -> Text? {
-  claim (result is none) == heap.can_lift(id)
+pub fn refusal(heap: Heap, id: Int, limit: Limit) -> Text? {
+  claim (result is none) == heap.can_lift(id, limit)
 
-  match try heap.obstacle(id) {
+  match try heap.obstacle(id, limit) {
     :gone => "It has already been lifted."
     :not_iron => {
       if heap.is_stranded(id) {
@@ -75,8 +75,7 @@ pub fn refusal(heap: Heap, id: Int) -> Text? {
       "It isn’t iron, so it only comes up on a hook. It hangs from {pieces(heap, holders)}."
     }
     :buried => "It’s buried under {pieces(heap, heap.lying_over(id))}."
-    :too_heavy =>
-      "That’s {heap.weight(heap.load(id)) - crane_limit} kg more than the crane can bear."
+    :too_heavy => "That’s {heap.weight(heap.load(id)) - limit} kg more than the crane can bear."
   }
 }
 
@@ -114,7 +113,7 @@ pub fn survey(game: Game) -> List<Remark> {
 
 // What would come of a move.
 pub fn forecast(setup: Setup, game: Game, move: Move) -> List<Remark> {
-  if move is :lift(id) and refusal(game.heap, id) is some(text) {
+  if move is :lift(id) and refusal(game.heap, id, game.limit) is some(text) {
     return [Remark { text, tone: :refused }]
   }
 

@@ -11,12 +11,14 @@ test "each refusal gives its reason" {
     [(:cup, 0), (:bell, 2), (:safe, 4), (:pram, 3), (:anchor, 5), (:bathtub, 8)],
     hooks: [(2, 0), (3, 0), (5, 4)],
   )
-  expect refusal(heap, 0)
+  expect refusal(heap, 0, 100)
     == "It isn’t iron, so it only comes up on a hook. It hangs from the safe and the pram."
-  expect refusal(heap, 1) == "It isn’t iron and hangs from nothing, so it stays in the mud."
-  expect refusal(heap, 2) == "It’s buried under the pram and the anchor."
-  expect refusal(heap, 3) is none
-  expect refusal(heap, 5) == "That’s 20 kg more than the crane can bear."
+  expect refusal(heap, 1, 100) == "It isn’t iron and hangs from nothing, so it stays in the mud."
+  expect refusal(heap, 2, 100) == "It’s buried under the pram and the anchor."
+  expect refusal(heap, 3, 100) is none
+  expect refusal(heap, 5, 100) == "That’s 20 kg more than the crane can bear."
+  expect refusal(heap, 5, 80) == "That’s 40 kg more than the crane can bear."
+  expect refusal(heap, 5, 120) is none
 }
 
 test "a forecast warns of the prize that a move would leave" {
@@ -147,10 +149,11 @@ fn expect_true_forecasts(take game: Game, picks: [u8]) {
 
 test "a forecast is what making the move shows, all through a game" (
   number: HeapNumber,
+  limit: Limit,
   rations: Rations?,
   picks: [u8; 37],
 ) {
-  expect_true_forecasts(rationed(Game { heap: deal(number), turn: :left }, rations), picks)
+  expect_true_forecasts(rationed(Game { heap: deal(number), turn: :left, limit }, rations), picks)
 }
 
 test "that holds on odd heaps too" (jumble: Jumble, rations: Rations?, picks: [u8; 14]) {

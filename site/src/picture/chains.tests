@@ -3,7 +3,7 @@ import ../rules/game { Game }
 import ./layout { poses }
 
 test "no ring covers another, however the heap settles" (number: HeapNumber, picks: [u8; 8]) {
-  var game = Game { heap: deal(number), turn: :left }
+  var game = Game { heap: deal(number), turn: :left, limit: 100 }
   for pick in picks {
     placed = poses(game.heap)
     rings = bows(game.heap, placed).map((hook, bow) => curve(hook, placed, bow).ring)

@@ -9,8 +9,8 @@ test "a piece is drawn over its own columns, a level above what it lies on" {
 
 test "a lifted piece is drawn on its owner's bank" {
   var heap = heap_of([(:safe, 0), (:pram, 4)])
-  heap.lift(0, :right)
-  heap.lift(1, :left)
+  heap.lift(0, :right, 100)
+  heap.lift(1, :left, 100)
   expect poses(heap)[0].at.x > right_wall and poses(heap)[1].at.x < left_wall
 }
 

@@ -2,7 +2,6 @@
 import browser
 import ../rules/heap { Side }
 import ../rules/ration { Stock }
-import ../rules/scrap { crane_limit }
 import ./geometry { beam_y, point, skip_at, snip_at }
 import ./pen { Pen, fill, line, placed, write }
 import ./scene { Crane }
@@ -22,7 +21,7 @@ pub fn paint_crane(pen: Pen, crane: Crane) {
     "M{x - 12.0} {beam_y} L{x - 6.0} {y - 44.0} M{x + 12.0} {beam_y} L{x + 6.0} {y - 44.0}",
   )
   placed(pen, crane.magnet, () => paint_magnet(pen, side_color(crane.driver)))
-  placed(pen, point(x, beam_y), () => paint_dial(pen, crane.reading))
+  placed(pen, point(x, beam_y), () => paint_dial(pen, crane))
 }
 
 // The magnet takes the color of whoever is driving.
@@ -34,12 +33,12 @@ fn paint_magnet(pen: Pen, color: Color) {
   fill(pen, paper, "M3 -25 l-9 10 h5 l-2 7 l9 -10 h-5 Z")
 }
 
-fn paint_dial(pen: Pen, reading: Int) {
+fn paint_dial(pen: Pen, crane: Crane) {
   solid(pen, 0x8695a0, circle(-36.0, -22.0, 10.0) + circle(36.0, -22.0, 10.0))
   solid(pen, 0xe2a93b, plate(0.0, 0.0, 112.0, 42.0, 8.0))
   fill(pen, ink, plate(0.0, 0.0, 98.0, 29.0, 5.0))
-  color = if reading > crane_limit { refused } else if reading > 0 { good } else { 0x8695a0 }
-  write(pen, "{reading} kg", point(0.0, 1.0), 21, color)
+  color = if crane.is_overloaded() { refused } else if crane.reading > 0 { good } else { 0x8695a0 }
+  write(pen, "{crane.reading} kg", point(0.0, 1.0), 21, color)
 }
 
 pub fn paint_skip(pen: Pen, side: Side) {

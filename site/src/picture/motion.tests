@@ -1,5 +1,6 @@
 import ../rules/dealing { HeapNumber, deal }
 import ../rules/samples { game_of }
+import ../rules/scrap { Limit }
 import ./geometry { bank_y }
 
 fn are_alike(a: Scene, b: Scene) -> Bool {
@@ -13,9 +14,10 @@ fn are_alike(a: Scene, b: Scene) -> Bool {
 
 test "a show starts from the heap as it was, and ends on the heap as it is" (
   number: HeapNumber,
+  limit: Limit,
   pick: u8,
 ) {
-  game = Game { heap: deal(number), turn: :left }
+  game = Game { heap: deal(number), turn: :left, limit }
   moves =
     game.moves() + game.heap.ids().filter(id => game.heap.can_grip(id)).map(id => Move.lift(id))
   move = moves[Int(pick) % moves.size]

@@ -2,7 +2,7 @@
 import ../rules/game { Game }
 import ../rules/heap { Side }
 import ../rules/ration { Stocks }
-import ../rules/scrap { Kind, pounds }
+import ../rules/scrap { Kind, Limit, pounds }
 import ../rules/tangle { Hook }
 import ./chains { Curve, bows, curve }
 import ./geometry { Point }
@@ -38,7 +38,9 @@ pub data Chain {
 }
 
 // `magnet` is the middle of the magnet's face, and `reading` is the weight on the crane's dial.
-pub data Crane { magnet: Point = Point {}, driver: Side, reading: Int = 0 }
+pub data Crane { magnet: Point = Point {}, driver: Side, limit: Limit, reading: Int = 0 }
+
+pub fn Crane.is_overloaded(self) -> Bool { @reading > @limit }
 
 pub type Flourish =
   | cutters(at: Point, progress: F64)
@@ -78,5 +80,10 @@ pub fn still(game: Game) -> Scene {
 
   is_barred = game.is_bound_to_lift()
   chains = bows(heap, placed).map((hook, bow) => Chain { hook, bow, is_barred })
-  Scene { sprites, chains, crane: Crane { driver: game.turn }, stocks: game.stocks }
+  Scene {
+    sprites,
+    chains,
+    crane: Crane { driver: game.turn, limit: game.limit },
+    stocks: game.stocks,
+  }
 }

@@ -1,5 +1,6 @@
 import ../rules/dealing { HeapNumber, deal }
 import ../rules/game { Game }
+import ../rules/scrap { Limit }
 
 const arrows = [point(1.0, 0.0), point(-1.0, 0.0), point(0.0, 1.0), point(0.0, -1.0)]
 
@@ -25,9 +26,10 @@ test "the arrow keys can get to a ring that's hemmed in by others" {
 
 test "the arrow keys can get to every piece and ring, all through a game" (
   number: HeapNumber,
+  limit: Limit,
   picks: [u8; 12],
 ) {
-  var game = Game { heap: deal(number), turn: :left }
+  var game = Game { heap: deal(number), turn: :left, limit }
   for pick in picks {
     all = targets(game.heap)
     expect count_within_reach(all, all[Int(pick) % all.size]) == all.size

@@ -8,7 +8,7 @@ pub fn traced(take scene: Scene, game: Game, move: Move) -> Scene {
   match move {
     :lift(id) if game.heap.holds(id) => {
       load = game.heap.load(id)
-      light_up(edit scene, load, match game.heap.obstacle(id) {
+      light_up(edit scene, load, match game.heap.obstacle(id, game.limit) {
         none => good
         some(:too_heavy) => refused
         else => paper

@@ -23,6 +23,14 @@ test "a load that's too heavy is red" {
   expect scene.crane.reading == 135
 }
 
+test "the same load overloads the dial, or is green, by the game's own crane" {
+  (limit, is_too_heavy) = each((130, true), (140, false))
+  game = Game { ..sample(), limit }
+  scene = traced(still(game), game, :lift(3))
+  expect scene.crane.reading == 135 and scene.crane.is_overloaded() == is_too_heavy
+  expect scene.sprites[3].glow == if is_too_heavy { refused } else { good }
+}
+
 test "the dial doesn't weigh a piece that the magnet can't get at" {
   expect trace_of(:lift(1)).crane.reading == 0 and trace_of(:lift(1)).sprites[1].glow == paper
 }

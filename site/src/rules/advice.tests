@@ -1,3 +1,4 @@
+import ./dealing { deal }
 import ./samples { game_of, snip }
 
 test "the best lift is judged by its whole load, and by what the crane can bear" {
@@ -37,4 +38,9 @@ test "a load that's worth just £20 is a prize, and one that's worth £19 isn't"
   expect not offers_a_prize(game_of([(:anchor, 0), (:churn, 2), (:oil_drum, 4)], hooks: [
     (0, 1), (1, 2),
   ]))
+}
+
+test "the safe waits on heap 7 are fewer with a bigger crane" {
+  (limit, count) = each((80, 17), (100, 16), (120, 15), (150, 13))
+  expect safe_waits(Game { heap: deal(7), turn: :left, limit }).size == count
 }

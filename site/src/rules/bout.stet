@@ -4,6 +4,7 @@ import ./game { Game, Move, move_has_one_outcome }
 import ./heap { Side }
 import ./ration { Rations, Stock, Stocks }
 import ./rival { Rival }
+import ./scrap { usual_limit }
 
 // A rival plays from the right bank. With none, two people share the page. With no rations, snips
 // are unlimited.
@@ -30,7 +31,12 @@ pub fn Setup.opening(self) -> Game {
       and result.stock(:right) == Stock { snips: rations.right, ration: rations.right }
   }
 
-  Game { heap: deal(@heap_number), turn: @starter, stocks: @rations.map(Stocks.full) }
+  Game {
+    heap: deal(@heap_number),
+    turn: @starter,
+    limit: usual_limit,
+    stocks: @rations.map(Stocks.full),
+  }
 }
 
 pub data Turn { before: Game, move: Move }

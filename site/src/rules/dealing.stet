@@ -2,7 +2,7 @@
 import random { Rng }
 import ./game { Game }
 import ./heap { Column, Heap, Piece, columns }
-import ./scrap { Kind, prize_value }
+import ./scrap { Kind, prize_value, usual_limit }
 import ./stacking { Skyline, rests }
 import ./tangle { Hook }
 
@@ -32,14 +32,14 @@ pub fn deal(number: HeapNumber) -> Heap {
 }
 
 // The first player has a choice of lifts but no prize, and meets both a load of several pieces and
-// one that's too heavy.
+// one that's too heavy. This goes by the usual crane, so that a number's heap is the same with any.
 fn opens_well(heap: Heap) -> Bool {
-  game = Game { heap, turn: :left }
+  game = Game { heap, turn: :left, limit: usual_limit }
   lifts = game.lifts()
   lifts.size >= 2
     and lifts.all(lift => game.gain(lift) < prize_value)
     and lifts.any(lift => lift is :lift(id) and heap.load(id).size > 1)
-    and heap.ids().any(id => heap.obstacle(id) == :too_heavy)
+    and heap.ids().any(id => heap.obstacle(id, usual_limit) == :too_heavy)
 }
 
 fn pile_up(edit rng: Rng) -> List<Piece> {

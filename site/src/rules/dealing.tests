@@ -61,9 +61,9 @@ test "every heap fits the canal, has a loop, and has nothing that's out of reach
   }
 }
 
-test "the first player can't simply take a prize" {
+test "with the 100 kg crane, the first player can't simply take a prize" {
   for heap in ninth(each(0..9)) {
-    game = Game { heap, turn: :left }
+    game = Game { heap, turn: :left, limit: 100 }
     expect not game.lifts().is_empty() and game.lifts().all(lift => game.gain(lift) < 20)
   }
 }

@@ -1,13 +1,13 @@
 // Two players take turns at one heap.
 import ./heap { Heap, Side }
 import ./ration { Stock, Stocks, Toll, big_load }
-import ./scrap { crane_limit }
+import ./scrap { Limit }
 import ./tangle { Hook }
 
 pub type Move = lift(id: Int) | snip(hook: Hook)
 
-// With no stocks, snips are unlimited.
-pub data Game { heap: Heap, turn: Side, stocks: Stocks? = none }
+// Both players share the crane's limit. With no stocks, snips are unlimited.
+pub data Game { heap: Heap, turn: Side, limit: Limit, stocks: Stocks? = none }
 
 pub fn Game.stock(self, side: Side) -> Stock? { @stocks?.of(side) }
 
@@ -26,11 +26,11 @@ pub fn Game.is_out_of_snips(self) -> Bool { @stock(@turn)?.snips == 0 }
 
 // A player with no snips left has to lift if they can, whatever that would lose them.
 pub fn Game.is_bound_to_lift(self) -> Bool {
-  claim result == (@stock(@turn)?.snips == 0 and any id: Int { @heap.can_lift(id) })
+  claim result == (@stock(@turn)?.snips == 0 and any id: Int { @heap.can_lift(id, @limit) })
 
   if not @is_out_of_snips() { return false }
   for id in 0..@heap.pieces.size {
-    if @heap.can_lift(id) { return true }
+    if @heap.can_lift(id, @limit) { return true }
   }
 
   false
@@ -38,7 +38,7 @@ pub fn Game.is_bound_to_lift(self) -> Bool {
 
 pub fn Game.allows(self, move: Move) -> Bool {
   claim if move is :lift(id) {
-    result == (@heap.can_grip(id) and @heap.weight(@heap.load(id)) <= crane_limit)
+    result == (@heap.can_grip(id) and @heap.weight(@heap.load(id)) <= @limit)
   }
 
   claim if move is :snip(hook) {
@@ -46,7 +46,7 @@ pub fn Game.allows(self, move: Move) -> Bool {
   }
 
   match move {
-    :lift(id) => @heap.can_lift(id)
+    :lift(id) => @heap.can_lift(id, @limit)
     :snip(hook) => @heap.hooks.has(hook) and not @is_over() and not @is_bound_to_lift()
   }
 }
@@ -79,7 +79,7 @@ pub fn Game.lifts(self) -> List<Move> {
       every n in 0..id { not @heap.can_grip(n) }
     }
 
-    if @heap.can_lift(id) { found.push(:lift(id)) }
+    if @heap.can_lift(id, @limit) { found.push(:lift(id)) }
   }
 
   found
@@ -141,11 +141,13 @@ spec fn Game.snips_after(self, move: Move, stock: Stock) -> Int {
 }
 
 // All that a move does. A lift takes its whole load and nothing else, and a snip takes away one
-// hook and nothing else. Only the mover's snips can change, and nobody's ration does.
+// hook and nothing else. Only the mover's snips can change, and neither a ration nor the
+// crane's limit does.
 pub spec fn Game.comes_of(self, before: Game, move: Move) -> Bool {
   (mover, other) = (before.turn, before.turn.other())
   before.allows(move)
     and @turn == other
+    and @limit == before.limit
     and @heap.haul(mover) == before.heap.haul(mover) + before.gain(move)
     and @heap.haul(other) == before.heap.haul(other)
     and @stock(other) == before.stock(other)
@@ -183,7 +185,7 @@ pub fn Game.play(edit self, move: Move) -> Bool {
   }
 
   // No move brings up more than the crane can bear, or takes anything out of a skip.
-  claim before.heap.weight_left() - @heap.weight_left() <= crane_limit
+  claim before.heap.weight_left() - @heap.weight_left() <= before.limit
   claim every id, piece in before.heap.pieces {
     if piece.taken_by is not none { @heap.pieces.get(id) == piece }
   }
@@ -191,7 +193,7 @@ pub fn Game.play(edit self, move: Move) -> Bool {
   if not @allows(move) { return false }
   if @stocks is some(stocks) and @toll(move) is some(toll) { @stocks = stocks.after(@turn, toll) }
   match move {
-    :lift(id) => @heap.lift(id, @turn)
+    :lift(id) => @heap.lift(id, @turn, @limit)
     :snip(hook) => @heap.snip(hook)
   }
 

@@ -96,11 +96,12 @@ test "a player with no snips and no lift gets any snip free, and still has none"
 test "a rationed game is an unlimited one with a tally beside it, and lifts all the iron" (
   number: HeapNumber,
   starter: Side,
+  limit: Limit,
   rations: Rations,
   picks: [u8; 37],
 ) {
   full: List<Int> = [rations.left, rations.right]
-  var plain = Game { heap: deal(number), turn: starter }, tally = copy full
+  var plain = Game { heap: deal(number), turn: starter, limit }, tally = copy full
   var game = rationed(plain, rations)
   for pick in picks {
     if plain.is_over() { break }

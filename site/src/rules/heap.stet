@@ -1,5 +1,5 @@
 // The heap of scrap: what's exposed, what hangs from what, and what the crane will lift.
-import ./scrap { Kind, crane_limit }
+import ./scrap { Kind, Limit }
 import ./tangle { Hook, fewer_hooks_reach_less, has_no_repeats, is_all_that_hangs, reachable }
 
 // A player is known by the bank that their skip stands on.
@@ -159,24 +159,24 @@ pub fn Heap.value(self, ids: [Int]) -> Int {
   ids.sum(id => @pieces[id].kind.value)
 }
 
-pub fn Heap.obstacle(self, id: Int) -> Obstacle? {
-  claim (result is none) == (@can_grip(id) and @weight(@load(id)) <= crane_limit)
+pub fn Heap.obstacle(self, id: Int, limit: Limit) -> Obstacle? {
+  claim (result is none) == (@can_grip(id) and @weight(@load(id)) <= limit)
 
   // The reason is a true one, and it's the first that applies.
   spec is_iron = @holds(id) and @pieces[id].kind.is_iron
   claim (result == :gone) == not @holds(id)
   claim (result == :not_iron) == (@holds(id) and not is_iron)
   claim (result == :buried) == (is_iron and not @lying_over(id).is_empty())
-  claim (result == :too_heavy) == (@can_grip(id) and @weight(@load(id)) > crane_limit)
+  claim (result == :too_heavy) == (@can_grip(id) and @weight(@load(id)) > limit)
 
   if not @holds(id) { return :gone }
   if not @pieces[id].kind.is_iron { return :not_iron }
   if not @is_exposed(id) { return :buried }
-  if @weight(@load(id)) > crane_limit { return :too_heavy }
+  if @weight(@load(id)) > limit { return :too_heavy }
   none
 }
 
-pub fn Heap.can_lift(self, id: Int) -> Bool { @obstacle(id) is none }
+pub fn Heap.can_lift(self, id: Int, limit: Limit) -> Bool { @obstacle(id, limit) is none }
 
 // What's in one player's skip, with the most valuable first.
 pub fn Heap.skip(self, side: Side) -> List<Kind> {
@@ -216,8 +216,8 @@ pub spec fn Heap.things_left(self) -> Int { count_in_canal(@pieces) + @hooks.siz
 spec fn count_in_canal(pieces: [Piece]) -> Int { pieces.count(piece => piece.taken_by is none) }
 
 // Puts a piece's whole load in a player's skip. Hooks that led to the load from the rest slip off.
-pub fn Heap.lift(edit self, id: Int, side: Side) {
-  require @can_lift(id)
+pub fn Heap.lift(edit self, id: Int, side: Side, limit: Limit) {
+  require @can_lift(id, limit)
   spec load = (old self).load(id)
   claim @is_lifted_from(old self, load, side)
   claim @haul(side) == (old self).haul(side) + (old self).value(load)

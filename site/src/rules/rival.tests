@@ -4,6 +4,7 @@ import ./dealing { deal }
 import ./heap { Side }
 import ./ration { Rations, usual_rations }
 import ./samples { Jumble, game_of, rationed, snip, with_snips }
+import ./scrap { Kind }
 
 fn choose(game: Game, rival: Rival) -> Move? {
   var thought = Thought(game, rival)
@@ -24,6 +25,12 @@ test "every rival waits with the snip that doesn't free the safe" (rival: Rival)
 test "every rival takes a prize that's there for the taking" (rival: Rival) {
   game = game_of([(:cup, 0), (:pram, 2), (:racer, 4)], hooks: [(1, 0)])
   expect choose(game, rival) == Move.lift(1)
+}
+
+test "every rival goes by the game's own crane" (rival: Rival) {
+  pieces = [(Kind.bell, 0), (Kind.safe, 2), (Kind.churn, 4)]
+  expect choose(game_of(pieces, hooks: [(1, 0)], limit: 110), rival) == Move.lift(1)
+  expect choose(game_of(pieces, hooks: [(1, 0)], limit: 100), rival) == Move.lift(2)
 }
 
 test "a rival who's out of snips lifts, though it uncovers a prize" (rival: Rival) {
@@ -74,7 +81,18 @@ test "a rival's move is as good as any that a plain search finds" (
 
 test "that holds through whole games too" {
   rations = each(none, some(usual_rations), some(Rations { left: 0, right: 1 }))
-  var game = rationed(Game { heap: deal(each(1..=4)), turn: :left }, rations)
+  var game = rationed(Game { heap: deal(each(1..=4)), turn: :left, limit: 100 }, rations)
+  while choose(game, :nipper) is some(move) {
+    expect_best_choice(game, :nipper)
+    expect_best_choice(game, :mags)
+    expect game.play(move)
+  }
+}
+
+test "and with the smallest crane and the largest" {
+  set_time_limit(120s)
+  plain = Game { heap: deal(each(2, 74)), turn: :left, limit: each(80, 150) }
+  var game = rationed(plain, each(none, some(usual_rations)))
   while choose(game, :nipper) is some(move) {
     expect_best_choice(game, :nipper)
     expect_best_choice(game, :mags)
@@ -87,7 +105,7 @@ fn lead_over(first: Rival, second: Rival, heaps: Int, rations: Rations? = none) 
   var lead = 0
   for number in 1..=heaps {
     for starter in Side.all {
-      var game = rationed(Game { heap: deal(number), turn: starter }, rations)
+      var game = rationed(Game { heap: deal(number), turn: starter, limit: 100 }, rations)
       while choose(game, if game.turn == :left { first } else { second }) is some(move) {
         expect game.play(move)
       }
@@ -115,7 +133,7 @@ test "that's so with two snips each, too" {
 fn fingerprint(rival: Rival, heaps: Int) -> Text {
   var hash = sha256.Sha256()
   for number in 1..=heaps {
-    var game = Game { heap: deal(number), turn: :left }
+    var game = Game { heap: deal(number), turn: :left, limit: 100 }
     while choose(game, rival) is some(move) {
       hash.add(match move {
         :lift(id) => "{id} "

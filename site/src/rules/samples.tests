@@ -2,7 +2,7 @@
 import ./game { Game, Move }
 import ./heap { Heap, Piece }
 import ./ration { Ration, Rations, Stock, Stocks }
-import ./scrap { Kind }
+import ./scrap { Kind, Limit }
 import ./tangle { Hook }
 
 // Each piece is a kind and a column, and each hook is a pair of the pieces' numbers.
@@ -13,8 +13,8 @@ pub fn heap_of(pieces: [(Kind, Int)], hooks: [(Int, Int)] = []) -> Heap {
   )
 }
 
-pub fn game_of(pieces: [(Kind, Int)], hooks: [(Int, Int)] = []) -> Game {
-  Game { heap: heap_of(pieces, hooks: hooks), turn: :left }
+pub fn game_of(pieces: [(Kind, Int)], hooks: [(Int, Int)] = [], limit: Limit = 100) -> Game {
+  Game { heap: heap_of(pieces, hooks: hooks), turn: :left, limit }
 }
 
 // Each player has some snips left, out of the same ration.
@@ -33,7 +33,7 @@ pub fn snip(from: Int, to: Int) -> Move { :snip(Hook { from, to }) }
 
 // There are few columns and numbers, so that generated pieces often overlap and are often hooked.
 pub type Few = Int where 0 <= it <= 7
-pub data Jumble { pieces: List<(Kind, Few)>, hooks: List<(Few, Few)> }
+pub data Jumble { pieces: List<(Kind, Few)>, hooks: List<(Few, Few)>, limit: Limit }
 
 pub fn Jumble.game(self) -> Game {
   count = min(@pieces.size, 8)
@@ -41,5 +41,6 @@ pub fn Jumble.game(self) -> Game {
   game_of(
     @pieces[..count].map(((kind, column)) => (kind, Int(column))),
     hooks: @hooks[..min(@hooks.size, 6)].map(((from, to)) => (from % count, to % count)),
+    limit: @limit,
   )
 }

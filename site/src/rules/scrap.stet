@@ -1,7 +1,12 @@
 // The things that people throw in canals.
 
-// The crane's limit, in kilograms. Any one piece is within it.
-pub const crane_limit = 100
+// The most that a crane will lift, in kilograms.
+pub const smallest_limit = 80
+pub const largest_limit = 150
+pub const limit_step = 10
+pub type Limit = Int where smallest_limit <= it <= largest_limit and it % limit_step == 0
+
+pub const usual_limit: Limit = 100
 
 // Weights are in kilograms and values in pounds. Rubbish is worth less than nothing, since it has
 // to be taken to the tip. A width is a number of the canal's columns.
@@ -29,7 +34,8 @@ pub table Kind   | label: Str       | weight: Int | value: Int | width: Int | is
   tyre           | "tyre"           | 20          | -10        | 2          | false
 }
 
-claim every kind: Kind { 0 < kind.weight <= crane_limit }
+// Any crane can lift any one piece. Otherwise some iron could never come up, and no game would end.
+claim every kind: Kind { 0 < kind.weight <= smallest_limit }
 
 // A load that's worth this many pounds is a prize, as any bicycle is by itself.
 pub const prize_value = 20

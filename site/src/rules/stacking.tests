@@ -4,7 +4,7 @@ test "pieces stack, lean toward a gap, and fall when what they lay on is dragged
   var heap = heap_of([(:cup, 0), (:bicycle, 1), (:pram, 3), (:anchor, 6)], hooks: [(3, 0)])
   expect rests(heap.pieces).map(rest => rest.level) == [0, 1, 2, 0]
   expect rests(heap.pieces).map(rest => rest.lean) == [0.0, 1.0, 1.0, 0.0]
-  heap.lift(3, :left)
+  heap.lift(3, :left, 100)
   expect rests(heap.pieces)[1..3].map(rest => rest.level) == [0, 1]
 }
 
