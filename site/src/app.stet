@@ -7,6 +7,7 @@ import ./ending { Ending }
 import ./help { Help }
 import ./new_game { NewGame }
 import ./panel { Aids, Announcements, Log, Scores, Trace }
+import ./rules/scrap { usual_limit }
 import ./session
 import ./sound { Speaker, WebAudio }
 import ./stage { Stage }
@@ -56,7 +57,10 @@ view Header() {
   <header>
     <hgroup>
       <h1>"Fishing for Bicycles"</h1>
-      <p class="heap-number muted">"Heap {session.setup.heap_number}"</p>
+      <p class="heap-number muted">
+        "Heap {session.setup.heap_number}"
+        if session.setup.limit != usual_limit { " · {session.setup.limit} kg" }
+      </p>
     </hgroup>
     <button
       class="ghost icon"

@@ -134,7 +134,8 @@ test "a phone shows which heap is being played" { expect open_on_phone().is_visi
 
 test "a window of any shape shows all that a large one does, with nothing cut off" {
   set_time_limit(120s)
-  tab = open_game(heap: 9999, rations: each(none, some((5, 0))))
+  (rations, limit) = each((none, none), (some((5, 0)), none), (some((5, 0)), some(150)))
+  tab = open_game(heap: 9999, rations: rations, limit: limit)
   play(tab, tab.attribute(css(".ring:last-child"), "aria-label") else panic("there's no hook"))
   tab.hover(css("h1"))
   tab.focus(css("#piece-19"))

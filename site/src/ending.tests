@@ -1,10 +1,11 @@
 import test_tabs { BrowserTab, css, open_tab }
-import ./playing { log, open_game, play, scores, snips }
+import ./playing { heap_title, log, open_game, play, scores, snips }
 import ./rules/bout { Bout, Setup }
 import ./rules/dealing { deal }
 import ./rules/game { Game }
 import ./rules/ration { Rations }
 import ./rules/rival { Rival, Thought }
+import ./rules/scrap { Limit }
 
 with test_tabs
 
@@ -74,8 +75,13 @@ test "a player who loses is offered the next heap, but no stronger rival" {
 
 // Opens a saved game that the right bank began, and in which both always took the first move
 // listed.
-fn open_finished(heap_number: Int, rival: Rival?, rations: Rations? = none) -> BrowserTab {
-  var bout = Bout(Setup { heap_number, rival, starter: :right, rations })
+fn open_finished(
+  heap_number: Int,
+  rival: Rival?,
+  rations: Rations? = none,
+  limit: Limit? = none,
+) -> BrowserTab {
+  var bout = Bout(Setup { heap_number, rival, starter: :right, rations, limit: limit else 100 })
   while bout.game.moves().first() is some(move) { expect bout.play(move) }
   moves = bout.moves().map(move => match move {
     :lift(id) => "\{\"lift\":{id}}"
@@ -89,7 +95,9 @@ fn open_finished(heap_number: Int, rival: Rival?, rations: Rations? = none) -> B
     ""
   }
 
-  setup = "\{\"heap_number\":{heap_number},\"rival\":{opponent},\"starter\":\"right\"{rationing}}"
+  crane = if limit is some(it) { ",\"limit\":{it}" } else { "" }
+  setup =
+    "\{\"heap_number\":{heap_number},\"rival\":{opponent},\"starter\":\"right\"{rationing}{crane}}"
   tab = open_tab("/")
   tab.store(:local, "bout", "\{\"setup\":{setup},\"moves\":[{moves.join(",")}]}")
   tab.reload()
@@ -118,4 +126,11 @@ test "every way of playing on keeps each player's own ration, and fills it again
   tab = open_finished(5, :mags, rations: Rations { left: 4, right: 1 })
   tab.click(each("Replay, You first", "Next heap", "Take on Old Tom"))
   expect log(tab).is_empty() and snips(tab) == ["4 of 4", "1 of 1"]
+}
+
+test "every way of playing on keeps the crane" {
+  tab = open_finished(5, :mags, limit: 120)
+  (way, heap) = each(("Replay, You first", 5), ("Next heap", 6), ("Take on Old Tom", 6))
+  tab.click(way)
+  expect log(tab).is_empty() and heap_title(tab) == "Heap {heap} · 120 kg"
 }

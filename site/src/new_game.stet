@@ -5,6 +5,7 @@ import ./rules/dealing { HeapNumber, last_heap }
 import ./rules/heap { Side }
 import ./rules/ration { Ration, largest_ration, usual_rations }
 import ./rules/rival { Rival }
+import ./rules/scrap { largest_limit, limit_step, smallest_limit }
 import ./session
 import ./words
 
@@ -20,6 +21,7 @@ pub view NewGame(on.close) {
   var heap_number: HeapNumber? = 1 + Random.below(last_heap)
   var is_rationed = session.setup.rations is not none
   var rations = session.setup.rations else usual_rations
+  var limit = session.setup.limit
 
   fn start() {
     number = @heap_number else return
@@ -28,6 +30,7 @@ pub view NewGame(on.close) {
       rival: @rival,
       starter: @starter,
       rations: if @is_rationed { @rations } else { none },
+      limit: @limit,
     })
 
     on.close()
@@ -57,6 +60,14 @@ pub view NewGame(on.close) {
           "Take turns on this screen, as Blue and Red."
         </Choice>
       </fieldset>
+      <label>
+        "Crane’s limit"
+        <select value={edit @limit}>
+          for weight in smallest_limit..=largest_limit by limit_step {
+            <option value="{weight}">"{weight} kg"</option>
+          }
+        </select>
+      </label>
       <fieldset>
         <legend>"Snips"</legend>
         <div class="pair">

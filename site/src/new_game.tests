@@ -1,5 +1,5 @@
 import test_tabs { css, open_tab, wait }
-import ./playing { log, open_game, play, scores, snips }
+import ./playing { heap_title, log, open_game, play, scores, snips }
 
 with test_tabs
 
@@ -45,7 +45,7 @@ test "a first visit is unlimited, and a ration is from 0 to 5, and 2 unless it's
   expect tab.is_checked("Unlimited") and tab.count("Your ration") == 0
   tab.click("Rationed")
   expect tab.is_checked("Nipper") and not tab.is_checked("Unlimited")
-  expect tab.texts(css("option")).join("").starts_with("012345012345You")
+  expect tab.texts(css(".pair option")).join("").starts_with("012345012345You")
   tab.click("Start")
   expect scores(tab) == ["You £0 Snips left: 2 of 2", "Nipper £0 Snips left: 2 of 2"]
 }
@@ -63,4 +63,27 @@ test "the dialog opens with the game's own rations, and not with any that were c
   tab.click("Unlimited")
   tab.click("Start")
   expect scores(tab) == ["Blue £0", "Red £0"]
+}
+
+test "a first visit has the 100 kg crane, and the others run from 80 to 150 kg in tens" {
+  tab = open_tab("/")
+  expect heap_title(tab) == "Heap 1"
+  tab.click("New game")
+  expect tab.value("Crane’s limit") == "100"
+  expect tab.texts(css("option")).filter(text => text.ends_with("kg"))
+    == ["80 kg", "90 kg", "100 kg", "110 kg", "120 kg", "130 kg", "140 kg", "150 kg"]
+}
+
+test "the dialog opens with the game's own crane, and choosing another does nothing until Start" {
+  tab = open_game(heap: 7, rations: each(none, some((1, 2))), limit: 130)
+  tab.click("New game")
+  tab.type("Crane’s limit", "80 kg")
+  tab.click("Cancel")
+  expect heap_title(tab) == "Heap 7 · 130 kg" and tab.has_text(css(".trace"), "up to 130 kg.")
+  tab.click("New game")
+  expect tab.value("Crane’s limit") == "130"
+  tab.type("Crane’s limit", "100 kg")
+  tab.type("Heap number", "7")
+  tab.click("Start")
+  expect heap_title(tab) == "Heap 7" and tab.has_text(css(".trace"), "up to 100 kg.")
 }

@@ -14,6 +14,7 @@ pub fn open_game(
   starter: Str? = none,
   has_touch: Bool = false,
   rations: (Int, Int)? = none,
+  limit: Int? = none,
 ) -> BrowserTab {
   tab = open_blank_tab()
   if has_touch { tab.add_touch_screen() }
@@ -23,6 +24,7 @@ pub fn open_game(
   tab.click(against)
   tab.type("Heap number", "{heap}")
   if starter is some(player) { tab.type("First move", player) }
+  if limit is some(weight) { tab.type("Crane’s limit", "{weight} kg") }
   if rations is some((left, right)) {
     (first, second) = if against == "A friend" {
       ("Blue’s", "Red’s")
@@ -52,6 +54,8 @@ pub fn play(tab: BrowserTab, move: Str) {
   tab.click(move)
   wait(3200ms)
 }
+
+pub fn heap_title(tab: BrowserTab) -> Text { tab.texts(css(".heap-number")).join("") }
 
 pub fn scores(tab: BrowserTab) -> List<Text> { tab.texts(css(".score")) }
 

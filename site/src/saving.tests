@@ -1,5 +1,5 @@
 import test_tabs { becomes_true, css, open_tab, wait }
-import ./playing { log, open_game, play, scores }
+import ./playing { heap_title, log, open_game, play, remarks, scores }
 
 with test_tabs
 
@@ -64,6 +64,20 @@ test "a game that was saved before there were rations is unlimited" {
   expect log(tab).size == 5 and log(tab)[0] == "Blue snipped the tandem from the anchor."
 }
 
+// And this is what it saved, before there was a choice of cranes, after one lift on heap 7.
+const saved_before_cranes = `{"setup":{"heap_number":7,"starter":"left","rations":{"left":2,"right":2}},"moves":[{"lift":18}]}`
+
+test "a game that was saved before there was a choice of cranes has 100 kg" {
+  tab = open_game(limit: 150)
+  tab.store(:local, "bout", saved_before_cranes)
+  tab.reload()
+  expect heap_title(tab) == "Heap 7"
+  expect scores(tab) == ["Blue £14 Snips left: 2 of 2", "Red £0 Snips left: 2 of 2"]
+  expect log(tab) == ["Blue lifted the oil drum, the pram and the garden gate for £14."]
+  play(tab, "Lift the bathtub")
+  expect remarks(tab) == ["That’s 35 kg more than the crane can bear."] and log(tab).size == 1
+}
+
 test "a saved game on a heap that doesn't exist is ignored" {
   tab = open_tab("/")
   tab.store(:local, "bout", saved_by_first_release.replace("4321", each("0", "10000")))
@@ -118,4 +132,14 @@ test "a saved game with a ration that can't be chosen is ignored" {
   tab.store(:local, "bout", text.replace("5", each("6", "-1")))
   tab.reload()
   expect scores(tab) == ["You £0", "Nipper £0"]
+}
+
+test "a saved game with a crane that can't be chosen is ignored" {
+  tab = open_game(heap: 7, limit: 120)
+  tab.reload()
+  expect heap_title(tab) == "Heap 7 · 120 kg"
+  text = tab.stored(:local, "bout") else panic("nothing was saved")
+  tab.store(:local, "bout", text.replace("120", each("0", "70", "125", "160")))
+  tab.reload()
+  expect heap_title(tab) == "Heap 1" and scores(tab) == ["You £0", "Nipper £0"]
 }

@@ -4,11 +4,17 @@ import ./game { Game, Move, move_has_one_outcome }
 import ./heap { Side }
 import ./ration { Rations, Stock, Stocks }
 import ./rival { Rival }
-import ./scrap { usual_limit }
+import ./scrap { Limit, usual_limit }
 
 // A rival plays from the right bank. With none, two people share the page. With no rations, snips
 // are unlimited.
-pub data Setup { heap_number: HeapNumber, rival: Rival?, starter: Side, rations: Rations? = none }
+pub data Setup {
+  heap_number: HeapNumber,
+  rival: Rival?,
+  starter: Side,
+  rations: Rations? = none,
+  limit: Limit = usual_limit,
+}
 
 pub fn Setup.rival_on(self, side: Side) -> Rival? {
   claim (result is none) == (side == :left or @rival is none)
@@ -22,7 +28,7 @@ pub fn Setup.on_next_heap(self) -> Setup {
 }
 
 pub fn Setup.opening(self) -> Game {
-  claim result.heap == deal(@heap_number) and result.turn == @starter
+  claim result.heap == deal(@heap_number) and result.turn == @starter and result.limit == @limit
 
   // Each player starts with their own ration, whoever moves first.
   claim match @rations {
@@ -34,7 +40,7 @@ pub fn Setup.opening(self) -> Game {
   Game {
     heap: deal(@heap_number),
     turn: @starter,
-    limit: usual_limit,
+    limit: @limit,
     stocks: @rations.map(Stocks.full),
   }
 }

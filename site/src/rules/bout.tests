@@ -57,3 +57,8 @@ test "each ration stays with its player, whoever starts, and on the next heap" (
     expect game.stock(:right) == Stock { snips: 3, ration: 3 }
   }
 }
+
+test "a number gives the same heap with any crane" (heap_number: HeapNumber, limit: Limit) {
+  usual = Setup { ..against_mags, heap_number }
+  expect Setup { ..usual, limit }.opening() == Game { ..usual.opening(), limit }
+}
