@@ -3,7 +3,7 @@ import widgets/dialog { Dialog }
 import widgets/shortcuts
 import ./commands
 import ./rules/ration { big_load, largest_ration }
-import ./rules/scrap { pounds, prize_value }
+import ./rules/scrap { largest_limit, pounds, prize_value, smallest_limit }
 import ./session
 
 pub view Help(on.close) {
@@ -17,6 +17,10 @@ pub view Help(on.close) {
       "Pick an iron piece with nothing over it. Those have pale tags. Everything that hangs from it "
       "comes too, even if it’s buried or isn’t iron, and a loop of hooks is counted once. The crane "
       "refuses more than {session.game.limit} kg, and then it’s still your turn. Rubbish counts against you."
+    </p>
+    <p>
+      "In New game, you can choose the crane’s limit, from {smallest_limit} to {largest_limit} kg. "
+      "A heap is the same with any crane."
     </p>
     <h3>"Snip"</h3>
     <p>

@@ -65,3 +65,17 @@ pub fn snips(tab: BrowserTab) -> List<Text> {
 
 pub fn remarks(tab: BrowserTab) -> List<Text> { tab.texts(css(".remark")) }
 pub fn log(tab: BrowserTab) -> List<Text> { tab.texts(css(".log li")) }
+
+pub fn survey(tab: BrowserTab) -> List<Text> {
+  tab.press("escape")
+  remarks(tab)
+}
+
+pub fn trace(tab: BrowserTab, move: Str) -> List<Text> {
+  tab.hover(move)
+  remarks(tab)
+}
+
+pub fn first_allowed(tab: BrowserTab) -> Text {
+  tab.attribute(css(".target:nth-child(1 of .allowed)"), "aria-label") else panic("there's no move")
+}

@@ -1,6 +1,6 @@
 // Rationed games, as the page shows them. All are on heap 7, with the left bank first.
 import test_tabs { BrowserTab, becomes_true, css, open_tab }
-import ./playing { log, open_game, play, remarks, scores, snips }
+import ./playing { first_allowed, log, open_game, play, remarks, scores, snips, survey, trace }
 
 with test_tabs
 
@@ -23,16 +23,6 @@ fn after(rations: (Int, Int)?, moves: [Text]) -> BrowserTab {
   tab.set_reduced_motion(true)
   for move in moves { play(tab, move) }
   tab
-}
-
-fn survey(tab: BrowserTab) -> List<Text> {
-  tab.press("escape")
-  remarks(tab)
-}
-
-fn trace(tab: BrowserTab, move: Str) -> List<Text> {
-  tab.hover(move)
-  remarks(tab)
 }
 
 fn whose_turn(tab: BrowserTab) -> List<Text> { tab.texts(css(".to-move span")) }
@@ -121,10 +111,6 @@ test "a player who has snips pays even with no lift, and a replay keeps the odds
   while not tab.is_visible("Fished out") { play(tab, first_allowed(tab)) }
   tab.click("Replay, Red first")
   expect snips(tab) == ["0 of 0", "3 of 3"] and whose_turn(tab) == ["Red"]
-}
-
-fn first_allowed(tab: BrowserTab) -> Text {
-  tab.attribute(css(".target:nth-child(1 of .allowed)"), "aria-label") else panic("there's no move")
 }
 
 test "an unlimited game shows no count, and allows a fifth snip" {

@@ -1,5 +1,5 @@
 import test_tabs { BrowserTab, TestColor, css, wait }
-import ./picture/geometry { snip_at }
+import ./picture/geometry { beam_y, snip_at }
 import ./playing { log, open_game, open_on_phone, play, remarks, scores }
 import ./rules/heap { Side }
 
@@ -106,6 +106,27 @@ test "rings are dark while their player has to lift, and a free snip can be mark
   tab.press("escape")
   wait(300ms)
   expect (count_rings(tab, is_green), count_rings(tab, is_amber)) == (9, 1)
+}
+
+fn is_red(color: TestColor) -> Bool { color.r > color.g + 60 and color.r > color.b + 60 }
+
+// The colors along the middle of the dial's figures, once the crane is over a piece.
+fn dial_over(tab: BrowserTab, lift: Str) -> List<TestColor> {
+  tab.hover(lift)
+  wait(2s)
+  (button, canvas) = (tab.bounding_box(lift), tab.bounding_box(css("#scene")))
+  down = beam_y - (button.y + button.height / 2.0 - canvas.y) * width / canvas.width
+  List.filled_by(30, step => color_near(tab, lift, F64(step - 30), down))
+}
+
+test "the dial shows an overload just when the load is over the chosen limit" {
+  set_time_limit(120s)
+  (heap, limit, piece, is_over) =
+    each((7, 80, "oil drum", true), (7, 90, "oil drum", false), (2, 120, "bathtub", false))
+  tab = open_game(heap: heap, limit: limit)
+  tab.resize(1700, 1000)
+  colors = dial_over(tab, "Lift the {piece}")
+  expect colors.any(is_red) == is_over and colors.any(is_green) == not is_over
 }
 
 // What's in each of the five places on a bank, and a sixth below them.

@@ -126,3 +126,10 @@ test "a rationed game is an unlimited one with a tally beside it, and lifts all 
   expect game.is_over() and game.leader() == plain.leader()
   expect game.heap.pieces.all(piece => piece.taken_by is not none or not piece.kind.is_iron)
 }
+
+test "heap 74 opens with three loads, which are all too heavy for the smallest crane" {
+  game = Game { heap: deal(74), turn: :left, limit: 80 }
+  gripped = game.heap.ids().filter(id => game.heap.can_grip(id))
+  expect gripped.map(id => game.heap.weight(game.heap.load(id))).sorted() == [90, 95, 130]
+  expect game.lifts().is_empty() and game.snips().size == 17
+}
