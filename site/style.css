@@ -169,6 +169,24 @@ main {
 dialog label small { display: block }
 .pair { display: grid; grid-template-columns: 1fr 1fr; gap: 1rem; align-items: start }
 
+/* Start and Cancel stay in view while the rest scrolls, and a field that gets the focus clears them. */
+
+.new-game { padding-bottom: 0; scroll-padding-bottom: 8rem }
+.new-game form, .new-game footer { background: inherit }
+.new-game footer { position: sticky; bottom: 0; margin-bottom: 0; padding-bottom: 1rem }
+
+/* The fields fade out above them, to show that there are more. */
+
+.new-game footer::before {
+  content: "";
+  position: absolute;
+  inset: auto 0 calc(100% + 1px);
+  height: 1.5rem;
+  background: inherit;
+  mask: linear-gradient(transparent, black);
+  pointer-events: none;
+}
+
 /* An upright tablet or phone has one column. */
 
 @media (max-width: 60rem) and (orientation: portrait), (max-width: 44rem) {

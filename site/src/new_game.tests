@@ -1,4 +1,4 @@
-import test_tabs { css, open_tab, wait }
+import test_tabs { BrowserTab, css, open_tab, wait }
 import ./playing { heap_title, log, open_game, play, scores, snips }
 
 with test_tabs
@@ -86,4 +86,32 @@ test "the dialog opens with the game's own crane, and choosing another does noth
   tab.type("Heap number", "7")
   tab.click("Start")
   expect heap_title(tab) == "Heap 7" and tab.has_text(css(".trace"), "up to 100 kg.")
+}
+
+fn is_within_dialog(tab: BrowserTab, target: Str) -> Bool {
+  (box, dialog) = (tab.bounding_box(target), tab.bounding_box(css("dialog")))
+  dialog.y <= box.y and box.y + box.height <= dialog.y + dialog.height
+}
+
+test "Start and Cancel stay in view as the dialog scrolls, and never cover the field with the focus" {
+  set_time_limit(120s)
+  tab = open_game(has_touch: true, rations: (2, 2))
+  (width, height) = each((390, 760), (320, 568), (844, 390))
+  tab.resize(width, height)
+  tab.click("New game")
+  wait(1s)
+  dialog = tab.bounding_box(css("dialog"))
+  expect dialog.y >= 0.0 and dialog.y + dialog.height <= F64(height)
+  expect not is_within_dialog(tab, css("dialog p"))
+  tab.focus("A friend")
+  for field in ["Crane’s limit", "Rationed", "Blue’s ration", "Red’s ration", "Heap number"] {
+    expect is_within_dialog(tab, "Start") and is_within_dialog(tab, "Cancel")
+    tab.press("tab")
+    expect tab.is_focused(field) and is_within_dialog(tab, field)
+    expect not tab.bounding_box(field).overlaps(tab.bounding_box(css("dialog footer")))
+  }
+
+  tab.scroll_by(css("dialog"), 0.0, 2000.0)
+  expect [css("dialog p"), "Start", "Cancel"].all(target => is_within_dialog(tab, target))
+  expect not tab.bounding_box(css("dialog p")).overlaps(tab.bounding_box(css("dialog footer")))
 }
