@@ -204,7 +204,8 @@ dialog label small { display: block }
   .page { padding-inline: 0.5rem }
   hgroup { display: block; padding-block: 0.375rem }
   h1 { font-size: 1rem; line-height: 1.1 }
-  .heap-number { font-size: 0.8125rem }
+  .heap-number { font-size: 0.8125rem; white-space: normal }
+  .heap-number span { white-space: nowrap }
   .stage { margin-inline: -0.5rem; border-radius: 0 }
   .picture { margin-inline: -15% }
   .ending { padding: 1rem }

@@ -59,7 +59,7 @@ view Header() {
       <h1>"Fishing for Bicycles"</h1>
       <p class="heap-number muted">
         "Heap {session.setup.heap_number}"
-        if session.setup.limit != usual_limit { " · {session.setup.limit} kg" }
+        if session.setup.limit != usual_limit { " " <span>"· {session.setup.limit} kg"</span> }
       </p>
     </hgroup>
     <button

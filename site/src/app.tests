@@ -1,5 +1,5 @@
 import test_tabs { BrowserTab, css, role, wait }
-import ./playing { log, open_game, open_on_phone, play, remarks, scores }
+import ./playing { heap_title, log, open_game, open_on_phone, play, remarks, scores }
 
 with test_tabs
 
@@ -146,5 +146,16 @@ test "a window of any shape shows all that a large one does, with nothing cut of
       expect tab.screen() == everything and not tab.overflows_horizontally(css("html"))
       expect log_height(tab) >= tab.bounding_box(css(".log li")).height
     }
+  }
+}
+
+test "the crane's limit is clear of the buttons, however narrow the window is" {
+  set_time_limit(120s)
+  tab = open_game(heap: 9999, has_touch: true, limit: 150)
+  for width in [320, 390, 580, 720] {
+    tab.resize(width, 760)
+    expect heap_title(tab) == "Heap 9999 · 150 kg"
+    expect not tab.overflows_horizontally(css("hgroup"))
+    expect not tab.bounding_box(css(".heap-number")).overlaps(tab.bounding_box("Mute"))
   }
 }
