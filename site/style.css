@@ -168,6 +168,8 @@ main {
 .help p { margin: 0.25rem 0 0.5rem }
 dialog label small { display: block }
 .pair { display: grid; grid-template-columns: 1fr 1fr; gap: 1rem; align-items: start }
+.limit { display: flex; align-items: center; justify-content: space-between }
+.limit select { width: calc(50% - 0.5rem) }
 
 /* Start and Cancel stay in view while the rest scrolls, and a field that gets the focus clears them. */
 

@@ -60,7 +60,7 @@ pub view NewGame(on.close) {
           "Take turns on this screen, as Blue and Red."
         </Choice>
       </fieldset>
-      <label>
+      <label class="limit">
         "Crane’s limit"
         <select value={edit @limit}>
           for weight in smallest_limit..=largest_limit by limit_step {
