@@ -54,6 +54,10 @@ pub type Bout { pub readonly setup: Setup, pub readonly game: Game, pub readonly
     game_at(@turns, @game, at + 1).comes_of(turn.before, turn.move)
   }
 
+  // The crane's limit is the chosen one, all through the game.
+  claim @game.limit == @setup.limit
+  claim every turn in @turns { turn.before.limit == @setup.limit }
+
 // The game as it stood once some number of the turns had been taken.
 spec fn game_at(turns: [Turn], latest: Game, count: Int) -> Game {
   if 0 <= count < turns.size { turns[count].before } else { latest }
@@ -76,6 +80,9 @@ pub fn Bout.play(edit self, move: Move) -> Bool {
 
   // A move leaves the very game that the trace and the rivals foresaw.
   claim @game == (old @game).after(move) and @setup == old @setup
+
+  // It takes no more out of the canal than the chosen crane can bear.
+  claim (old @game).heap.weight_left() - @game.heap.weight_left() <= @setup.limit
 
   turn = Turn { before: copy @game, move }
   if not @game.play(move) { return false }

@@ -65,6 +65,7 @@ pub fn Game.is_in_canal(self, move: Move) -> Bool {
 
 pub fn Game.lifts(self) -> List<Move> {
   claim every move: Move { result.has(move) == (move is :lift(_) and @allows(move)) }
+  claim every id: Int { result.has(:lift(id)) == @heap.can_lift(id, @limit) }
 
   // With no hooks left, any piece that can be gripped is light enough.
   claim if @heap.hooks.is_empty() and result.is_empty() { @is_over() }
@@ -230,6 +231,14 @@ pub proof fn rations_only_refuse_snips(game: Game, move: Move) {
   }
 
   claim if game.allows(move) { game.after(move).heap == unlimited.after(move).heap }
+}
+
+// A bigger crane makes any lift that a smaller one does, and brings up the very same load.
+pub proof fn bigger_crane_lifts_as_much(game: Game, id: Int, limit: Limit) {
+  require game.allows(:lift(id)) and limit >= game.limit
+
+  spec bigger = Game { ..game, limit }
+  claim bigger.allows(:lift(id)) and bigger.after(:lift(id)).heap == game.after(:lift(id)).heap
 }
 
 // Nobody dodges a lift by snipping for nothing.
