@@ -103,8 +103,8 @@ couldn't snip then. In an Unlimited game they make the moves that they did befor
 
 ## What's proved
 
-These hold for every heap, in any call that returns. It isn't proved that no call panics. Most of
-the claims are in site/src/rules.
+These hold for every heap and every crane, in any call that returns. It isn't proved that no call
+panics. Most of the claims are in site/src/rules.
 
 **The game**
 
@@ -119,6 +119,14 @@ the claims are in site/src/rules.
   a move for each piece and each hook. If only iron lay on top of other things, none is left in the
   canal by then.
 - A skip lists what its player took, and adds up to their haul. The leader is whoever's is worth more.
+
+**The crane**
+
+- A game starts with its setup's limit, and no move or Undo changes that. No move takes more than that
+  weight out of the canal.
+- The smallest crane can bear any one piece.
+- A setup's heap is the deal for its number, whatever the limit.
+- A bigger crane makes any lift that a smaller one does, and brings up the same load.
 
 **Rations**
 
@@ -168,13 +176,14 @@ are only tested.
 ## What's only tested
 
 - The deal, on all 9,999 heaps. Each matches a recorded fingerprint, fits the canal, has a loop,
-  offers no prize on the first move, and has only iron on top of other things.
-- The figures 100 kg and £20, and each piece's weight and value. The claims take them from the code.
-- That each rival beats the one before, over a few heaps, with unlimited snips and with two each, and
-  which of two equal moves it likes. Their moves in some Unlimited games match a record that was made
-  before there were rations.
-- That New game, Replay, Next heap and Take on pass on the rations, and that an older saved game opens
-  as Unlimited.
+  offers no prize on the first move with the 100 kg crane, and has only iron on top of other things.
+- The list of limits, the figures 100 kg and £20, and each piece's weight and value. The claims take
+  them from the code.
+- That each rival beats the one before, over a few heaps at 100 kg, with unlimited snips and with two
+  each, and which of two equal moves it likes. Their moves in some Unlimited games at 100 kg match a
+  record that was made before there were rations or a choice of cranes.
+- That New game, Replay, Next heap and Take on pass on the rations and the limit, and that an older
+  saved game opens as Unlimited if it has no rations, and at 100 kg if it has no limit.
 - That a forecast's words are what making the move shows, for every move of some drawn games.
 - That the arrow keys can get to every piece and ring, in some drawn games.
 - That the trace only names what's still in the canal, that what's shown is the bout but for the move
@@ -185,8 +194,9 @@ are only tested.
   them, and no real stylus has been tried.
 
 As it runs, the page checks that each move it makes is the one that's traced, and that it only takes
-a saved game whose heap number is from 1 to 9,999, and whose rations are from 0 to 5. The deal throws
-away heaps until one fits and opens well, and only the tests show that it finds one.
+a saved game whose heap number is from 1 to 9,999, whose rations are from 0 to 5, and whose limit is
+one that New game offers. The deal throws away heaps until one fits and opens well, and only the tests
+show that it finds one.
 
 ## The code
 
