@@ -103,8 +103,11 @@ couldn't snip then. In an Unlimited game they make the moves that they did befor
 
 ## What's proved
 
-These hold for every heap and every crane, in any call that returns. It isn't proved that no call
-panics. Most of the claims are in site/src/rules.
+These rules hold for every heap and every crane. Most of their claims are in site/src/rules.
+
+The proofs cover the game that's behind the page. They don't cover the page's words and drawing, or that
+a click, tap or key picks the move that you meant. Those are only tested, and REVIEWS.md has two cases
+in which a press picks wrongly. Nor is it proved that the page never stops on an error.
 
 **The game**
 
@@ -113,65 +116,66 @@ panics. Most of the claims are in site/src/rules.
   can't, the reason is the first true one of: it has gone, it isn't iron, it's buried, it's too heavy.
 - A lift takes exactly its load out of the canal, and adds that load's value to the lifter's haul.
   It leaves just the hooks whose ends both stay. A snip removes that one hook and nothing else.
-- No move brings up more than the limit, takes anything from a skip, or changes the other player's
-  haul. A refused move changes nothing, and any other passes the turn.
+- No move takes anything from a skip, or changes the other player's haul. A refused move changes
+  nothing, and any other passes the turn.
 - Whatever the rations, the player to move has a move until the game is over. Every game ends, within
-  a move for each piece and each hook. If only iron lay on top of other things, none is left in the
-  canal by then.
-- A skip lists what its player took, and adds up to their haul. The leader is whoever's is worth more.
+  a move for each piece and each hook.
+- All the iron has come up by the end, provided that the heap began with only iron on top of other
+  things. That all 9,999 heaps begin so is only tested.
+- A skip lists what its player took, and adds up to their haul. The more valuable haul wins.
 
 **The crane**
 
-- A game starts with its setup's limit, and no move or Undo changes that. No move takes more than that
-  weight out of the canal.
+- A game keeps the limit that it started with, through every move and Undo. No move brings up more.
 - The smallest crane can bear any one piece.
-- A setup's heap is the deal for its number, whatever the limit.
+- A heap number gives the same heap with any crane.
 - A bigger crane makes any lift that a smaller one does, and brings up the same load.
 
 **Rations**
 
 - Each player starts with their own ration, whoever moves first. Their snips are never below zero or
-  above it. The type that holds them says so, and the page checks it wherever that isn't proved.
+  above it. Wherever that isn't proved, the page checks it as it runs.
 - A snip spends one if its player has one, and a lift of three or more pieces wins one back, up to the
   ration. No move changes the other player's snips, or either ration.
-- Until the game is over, a hook in the canal can be snipped unless the player has no snips and has a
-  lift. So nobody who could lift gets a rationed snip for nothing.
+- Until the game is over, any hook in the canal can be snipped, unless the player is out of snips and
+  could lift. So nobody who could lift gets a free snip.
 - Rations never refuse a lift, or change what an allowed move does to the heap and the hauls.
 
-**The trace.** These are the facts that it's made from. Putting them into words and drawing them
-are only tested.
+**The facts behind the trace**
 
-- The game that the trace and the rivals foresee for a move is the one that making it leaves.
+- What the trace and the rivals foresee for a move is what making it does.
 - A lift uncovers just the pieces that had nothing but its load over them, and a snip uncovers none.
-- The loads that a snip is said to lighten are just those of exposed iron whose weight it changes,
-  and none gets heavier. A piece that isn't iron and hangs from nothing stays in the mud for good.
-- The safe waits are exactly the allowed snips that leave no prize, and just their rings are marked
-  safe. No lift is worth more than the one that's picked as best.
-- A move is said to spend a snip, to win one back or to be a free snip just when it is. Until the game
-  is over, a ring is marked to be drawn dark just when its snip would be refused.
-- Each piece and hook in the canal has a place to point at, and nothing else has. A piece is stacked
-  at a higher level than any that it buries. Where those are drawn is only tested.
+- The trace finds every load of exposed iron that a snip would lighten, and no other. A snip never
+  makes one heavier.
+- A piece that isn't iron and hangs from nothing stays in the mud for good.
+- The safe waits are exactly the allowed snips that leave no prize, and only their rings are marked safe.
+- The best prize is the most valuable load that can be lifted.
+- A move counts as spending a snip, winning one back or being a free snip just when it is so.
+- Until the game is over, a ring is marked dark just when its snip would be refused.
+- Each piece and hook in the canal has a button, and nothing else has. It isn't proved that a button
+  is in the right place, or that no other covers it.
+- A piece is stacked higher than any that it buries.
 
 **Undo and saving**
 
-- A bout's game is always its deal with its turns played on it, and each of them was allowed.
+- A game is always its numbered heap with its moves played in order, and each of them was allowed.
 - Undo goes back to just before a person's latest move, and so takes back at most that and the
   rival's reply. If no person has moved, it changes nothing.
-- The setup and the moves that are saved rebuild the very same bout, and any other list of moves is
-  played up to the first that's against the rules. The trip through the browser's storage, and that
-  the page saves after each change, are only tested.
+- The saved choices and moves rebuild the very same game. A save with a move that's against the rules
+  is played up to that move. That the page saves after each change, and that the browser gives it
+  back, are only tested.
 
 **The rivals**
 
 - A rival weighs up every lift and snip that's allowed, and has one to play until the game is over.
-- Each step of its thinking ends, and leaves one move fewer to try. How long that takes isn't proved.
-- When it has finished, no move is sure of a greater lead than the one that it picked, as far ahead
-  as it looks. On the last turns that it looks at, it tries only lifts. There it takes any snip
-  that's allowed, given both players' snips by then, as a chance to wait, and looks no further along
-  that line. Leads beyond £1,000,000 aren't told apart.
-- Hint never asks any rival but the one that looks furthest. This rests on Stet's experimental model
-  of a page. That the page shows the answer, and that the chosen rival is the one who plays, are only
-  tested.
+- Its thinking ends. How long that takes isn't proved.
+- It picks the move that's sure of the greatest lead, as far ahead as it looks. That's always at least
+  as far as the lifts that its move would leave you. On the last turns that it looks at, it plays out
+  only lifts, and assumes that a player who's allowed to snip could wait there and lose nothing. So a
+  rival's move, or a hint, may not be the best for the whole game.
+- Hint only ever asks the rival that looks furthest. This proof rests on Stet's experimental model of
+  a page. That the page lets a rival finish thinking and uses its answer, and that the chosen rival
+  is the one who plays, are only tested.
 
 ## What's only tested
 
@@ -186,7 +190,7 @@ are only tested.
   saved game opens as Unlimited if it has no rations, and at 100 kg if it has no limit.
 - That a forecast's words are what making the move shows, for every move of some drawn games.
 - That the arrow keys can get to every piece and ring, in some drawn games.
-- That the trace only names what's still in the canal, that what's shown is the bout but for the move
+- That the trace only names what's still in the canal, that what's shown is the game but for the move
   that's being acted out, and that a hint, a tap or a rival's plan only stands on that player's turn.
   These are tested claims in stage.stet and session.stet, which every page test tries.
 - All else that the page shows and does: its words and figures, some pixels of the canvas, its
