@@ -1,5 +1,76 @@
 # Reviews
 
+## 2027-01-09, second review, at b64605d
+
+Two more bugs, both in the page. I found none in the rules, the scores or saving. The code hasn't
+changed since the review below, so its two bugs are still open.
+
+### Bugs
+
+**1. On a phone that's scrolled down, two taps on a ring can make a lift that was traced before.**
+
+- Input: a touch screen of 390 by 760. Play heap 3 against Nipper, with 100 kg and Unlimited snips.
+  Tap the handcart once. Its trace warns that Nipper could then lift £50. Swipe to the foot of the
+  page, where Hint is. Tap the ring for "Snip the oil drum from the bedspring", at (229, 286). The
+  panel traces that snip, as a safe wait. A second later, tap the same spot again.
+- Right answer: the hook is snipped, as it is without the swipe. At worst, the tap only traces
+  something else. README.md says "tap once to trace and again to move", and "A move is only made
+  while it's traced."
+- What it did: the first tap moved the picture down by 34 px, and showed no "Snip it" button. The
+  second logged "You lifted the handcart and the garden gate for £14", and Nipper took the £50.
+  Undo mends it.
+- At 360 by 740, on heap 7, the same steps with the oil drum and "Snip the delivery bike from the
+  bathtub" lift the drum, and Nipper takes £66.
+- I tried the openings of heaps 1 to 40, each with its tallest trace of a lift and then a ring just
+  below that piece. At 390 by 760, 3 made a lift and 2 made no move. At 360 by 740, 9 made a lift
+  and 8 made no move. A quick second tap made no move, and a finger that followed the ring to its
+  new place needed three taps.
+
+**2. The picture goes blank when the browser resets its graphics, and the backdrop stays away.**
+
+- Input: heap 7 against a friend, at 1280 by 800. Restart Chromium's GPU process, as a fault in a
+  graphics driver would. I forced that with the DevTools command `Browser.crashGpuProcess`, and
+  haven't seen it happen unforced.
+- Right answer: the picture is drawn again. The browser gave both canvases back, and sent each a
+  `contextrestored` event.
+- What it did: ten seconds later both were still empty, while the panel said "Lift a piece with a
+  pale tag". Pointing at an unseen piece brought back the heap and the crane. The sky, canal, banks
+  and gantry were still missing after a move and after a new game. Resizing the window brought them
+  back, and the game itself wasn't harmed.
+
+### For the owner to decide
+
+- **A hint can turn a won game into a lost one, even late on.** README.md says that it may not be the
+  best, but the page doesn't. On heap 51 against a friend, with 100 kg and Unlimited snips, follow
+  Hint for ten moves. It then offers "Snip the traffic cone from the anchor", which loses by £19 with
+  perfect play. "Snip the copper kettle from the oil drum" wins by £22. In Old Tom's games against
+  himself on heaps 1 to 60, 15 of 583 late moves gave away a win like that.
+- **On a narrow phone, a second tap on Hint can make the move.** At 360 by 740, on heap 85 against
+  Nipper, scroll down and tap Hint. "Snip it" appears just where Hint was. That was so for 1 of the
+  first 100 openings, or 2 with rations, and for none at 390 by 760.
+- **Enter stops making a hinted move once the mouse has crossed the heap.** On heap 7, press H, and
+  move the mouse over the oil drum and off the picture. The hint and "Lift it" are shown again, but
+  Enter does nothing.
+
+### What I tried
+
+I looked where the review below didn't. The page was the built one, in Chromium, with its own mouse,
+key and touch events. No real phone or other browser was used, and I didn't listen to the sound.
+
+- Taps on a page that's scrolled, and on buttons that move as the panel grows.
+- The middle of every ring, and the middle and tag of every piece that could be lifted, through the
+  first six positions of heaps 1 to 100, at 390 by 760, 844 by 390 and 1280 by 800. None was cut off,
+  and none led to another move, unless a ring was drawn there.
+- The tests of the deal and the rivals as JavaScript, which is what a player runs. All 9,999 heaps
+  match their fingerprints there too.
+- Hint on every move of six whole games, from 80 to 150 kg. The slowest of the 106 took 0.5 s.
+- Hiding the tab during a lift, and leaving the page and coming Back. The rival replied once each time.
+- Storage that's full, which the page warns of. Playing on after a damaged save, which saves again.
+- Sound that's first woken by Escape, before the browser allows it. It starts with the first move.
+- A hint that arrives behind a dialog, keys after Undo has become disabled, Caps Lock, Ctrl and Alt,
+  and heap numbers such as １２, ٤٢, +8, 1e2 and #5.
+- Forced colors, and the result's buttons at 320 by 568 and 740 by 360.
+
 ## 2027-01-09, at f9937f8
 
 Two bugs, both in how a press picks its move. Undo mends either one. I found none in the rules, the
