@@ -10,15 +10,6 @@ canvas, written in Stet. Stet's pages are experimental, and this one has only be
     stet prove
     stet release        # writes the site to site/dist
 
-## A question for the owner
-
-**Should there be cranes of 60 and 70 kg, if they leave iron in the canal?** You asked for 60 to 150 kg,
-and New game offers 80 to 150. Every heap has the safe, which is iron and weighs 80 kg, and most have
-the 65 kg bathtub. A smaller crane could never lift the safe, and its games would never end. That
-breaks your earlier rule that there's always a move, and that every game ends with all the iron lifted.
-To have those two cranes, a game could end once all the exposed iron is too heavy even by itself. The
-safe would then always stay behind, and at 60 kg so would the bathtub, and perhaps what's under it.
-
 ## How to play
 
 Point at a piece or at a hook's ring to trace that move, and click to make it. On a touch screen,
@@ -68,6 +59,7 @@ In **New game**, the crane's limit is from 80 to 150 kg in steps of 10, with eit
 players share it, and it never changes during a game. The dialog opens with the current game's limit.
 Replay, Next heap, Take on, Undo and a reload keep it. A first visit has 100 kg, and so does a game
 that was saved before there was a choice. Start and Cancel stay in view while the dialog scrolls.
+There's no smaller crane, since every heap has the 80 kg safe, and all the iron has to come up.
 
 The trace and its gauge, the dial, the panel, How to play, prizes, safe waits, the rivals and Hint all
 go by the chosen limit. One other than 100 kg is shown beside the heap's number, as in "Heap 7 · 150 kg".
