@@ -2,15 +2,13 @@
 import random { Rng }
 import test_tabs { BrowserTab, becomes_true, css, wait }
 import ./picture/targets { targets }
-import ./playing { log, open_game, open_on_phone, remarks }
+import ./playing { heading, log, open_game, open_on_phone, remarks }
 import ./rules/bout { Bout, Setup }
 import ./rules/dealing { last_heap }
 import ./rules/game { Game, Move }
 import ./rules/rival { Rival, Thought }
 
 with test_tabs
-
-fn heading(tab: BrowserTab) -> Text { tab.texts(css(".trace h2")).join("") }
 
 // Clicks a move, and moves the mouse by one pixel while it's acted out.
 fn click_unsteadily(tab: BrowserTab, move: Str) {

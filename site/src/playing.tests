@@ -63,6 +63,7 @@ pub fn snips(tab: BrowserTab) -> List<Text> {
   tab.texts(css(".score .snips")).map(text => text.replace("Snips left: ", ""))
 }
 
+pub fn heading(tab: BrowserTab) -> Text { tab.texts(css(".trace h2")).join("") }
 pub fn remarks(tab: BrowserTab) -> List<Text> { tab.texts(css(".remark")) }
 pub fn log(tab: BrowserTab) -> List<Text> { tab.texts(css(".log li")) }
 
