@@ -67,6 +67,13 @@ pub fn heading(tab: BrowserTab) -> Text { tab.texts(css(".trace h2")).join("") }
 pub fn remarks(tab: BrowserTab) -> List<Text> { tab.texts(css(".remark")) }
 pub fn log(tab: BrowserTab) -> List<Text> { tab.texts(css(".log li")) }
 
+// The order, such as "Lift the pram", that a line of the log carried out.
+pub fn order_behind(report: Str) -> Text {
+  if report.cut_text(" snipped ").1 is some(hook) { return "Snip {hook[..hook.size - 1]}" }
+  load = report.cut_text(" lifted ").1 else panic("the line isn't a move")
+  "Lift {load.cut_text(" for ").0.cut_text(" and ").0.cut(',').0}"
+}
+
 pub fn survey(tab: BrowserTab) -> List<Text> {
   tab.press("escape")
   remarks(tab)

@@ -1,6 +1,7 @@
 // A press only makes a move that was already traced when it began.
+import random
 import test_tabs { BrowserTab, css, wait }
-import ./playing { heading, log, open_game }
+import ./playing { heading, log, open_game, order_behind, play }
 
 with test_tabs
 
@@ -47,4 +48,100 @@ test "a click only traces a piece that a move has left under a still mouse" {
   expect log(tab).size == 1 and heading(tab) == "Lift the anchor"
   click_in_place(tab)
   expect log(tab)[0] == "Red lifted the anchor for £12."
+}
+
+type Hand = mouse | finger | space | enter
+
+// Gets ready to press a button, which may itself trace its move.
+fn Hand.reach(self, tab: BrowserTab, button: Str) {
+  match self {
+    :mouse => tab.hover(button)
+    :finger => {}
+    :space | :enter => tab.focus(button)
+  }
+}
+
+fn Hand.press(self, tab: BrowserTab, button: Str) {
+  match self {
+    :mouse => tab.pointer_down()
+    :finger => {
+      box = tab.bounding_box(button)
+      tab.finger_down(button, box.width / 2.0, box.height / 2.0)
+    }
+    :space | :enter => tab.key_down(@name)
+  }
+}
+
+fn Hand.release(self, tab: BrowserTab) {
+  match self {
+    :mouse => tab.pointer_up()
+    :finger => tab.finger_up()
+    :space | :enter => tab.key_up(@name)
+  }
+}
+
+// Hint picks the pram on heap 7.
+const pram = "Lift the pram"
+
+// The ways in which the trace can change.
+type Stir = nothing | hint | escape | arrow | nudge
+
+fn Stir.happen(self, tab: BrowserTab, step: Int) {
+  match self {
+    :nothing => {}
+    :hint => {
+      tab.press("h")
+      wait(450ms)
+    }
+    :escape => tab.press("escape")
+    :arrow => tab.press("left")
+    :nudge => {
+      box = tab.bounding_box(pram)
+      tab.point_at(pram, box.width / 2.0 + F64(step), box.height / 2.0)
+    }
+  }
+}
+
+test "whatever happens before and during a press, it only makes the move that it found traced" {
+  set_time_limit(120s)
+  (hand, begins_blank) = (each(Hand.mouse, Hand.finger, Hand.space, Hand.enter), each(true, false))
+  tab = open_game(heap: 7)
+  tab.set_reduced_motion(true)
+  var rng = random.new(Int(hand))
+  for during in Stir.all {
+    hand.reach(tab, pram)
+    if begins_blank {
+      tab.press("escape")
+    } else {
+      for step in 1..=2 { Stir.all[rng.below(Stir.all.size)].happen(tab, step) }
+    }
+
+    traced = heading(tab)
+    hand.press(tab, pram)
+    during.happen(tab, 3)
+    hand.release(tab)
+    wait(500ms)
+    if log(tab).first() is some(report) {
+      expect order_behind(report) == traced
+      tab.press("u")
+    } else if hand == :mouse and during == :nothing {
+      expect traced != pram and heading(tab) == pram
+    }
+
+    tab.press("escape")
+  }
+}
+
+test "a finger that's already down doesn't make a hint whose button appears under it" {
+  tab = open_game(heap: 7, has_touch: true)
+  Stir.hint.happen(tab, 0)
+  (button, panel) = (tab.bounding_box("Lift it"), tab.bounding_box(css(".trace")))
+  tab.press("escape")
+  tab.finger_down(css(".trace"), panel.width / 2.0, button.y - panel.y + 5.0)
+  Stir.hint.happen(tab, 0)
+  tab.finger_up()
+  wait(3200ms)
+  expect log(tab).is_empty()
+  play(tab, "Lift it")
+  expect log(tab) == ["Blue lifted the pram and the garden gate for £12."]
 }

@@ -1,6 +1,6 @@
 import random
 import test_tabs { becomes_true, css, open_tab, wait }
-import ./playing { log, open_game, play, remarks, scores }
+import ./playing { log, open_game, order_behind, play, remarks, scores }
 
 with test_tabs
 
@@ -154,13 +154,6 @@ test "a rival traces its opening again if the same game is started afresh" {
   expect tab.texts(css(".trace h2")) == ["Lift the milk churn"]
   wait(4s)
   expect scores(tab) == ["You £0", "Nipper £17"]
-}
-
-// The order, such as "Lift the pram", that a line of the log carried out.
-fn order_behind(report: Str) -> Text {
-  if report.cut_text(" snipped ").1 is some(hook) { return "Snip {hook[..hook.size - 1]}" }
-  load = report.cut_text(" lifted ").1 else panic("the line isn't a move")
-  "Lift {load.cut_text(" for ").0.cut_text(" and ").0.cut(',').0}"
 }
 
 test "however the mouse and the keys are mixed, Enter only makes the move that's traced" {
