@@ -18,7 +18,9 @@ The arrow keys and Enter work as well, and `?` lists the other keys.
 The trace shows the load, what the move would uncover or lighten, and the best prize that it would
 leave. **Safe waits** marks the snips that leave none, and **Hint** asks the strongest rival.
 
-A move is only made while it's traced. If Enter or a click lands on anything else, it traces that.
+A move is only made if it was already traced when the press that makes it began, and still is. Any
+other click, tap or key press on it only traces it. So a click takes two if a key has changed the
+trace, or if a move has left a piece under a still mouse.
 Escape, or a click on the sky, ends a trace. A shortcut runs once, however long its key is held.
 A trace's colors cover those of the safe waits, but a safe ring keeps its second circle.
 
@@ -201,6 +203,7 @@ show that it finds one.
 | rules/ | The heap, the turns, the rations, the advice, the rivals and the deal. It has no vars or views. |
 | picture/ | A game becomes a `Scene`, which is a plain value, and the painter puts that on the canvas. |
 | session.stet | The state: the bout, the move that's being traced, and the one that's being acted out. |
+| pressing.stet | What was traced when a press began, and whether it's a tap. |
 | stage.stet | The canvases, with a clear button over each piece and ring. |
 | The rest | The panel, the dialogs, the words, saving and sound. |
 

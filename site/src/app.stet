@@ -7,6 +7,7 @@ import ./ending { Ending }
 import ./help { Help }
 import ./new_game { NewGame }
 import ./panel { Aids, Announcements, Log, Scores, Trace }
+import ./pressing
 import ./rules/scrap { usual_limit }
 import ./session
 import ./sound { Speaker, WebAudio }
@@ -21,6 +22,7 @@ var listener = shortcuts.Listener()
 
 fn press(event: KeyEvent) {
   sound.wake()
+  pressing.key_down(event)
   match @listener.press(event, commands.all) {
     // Only the arrows repeat. A held U would take back the whole game.
     some(_) if event.repeat => {}
@@ -36,7 +38,12 @@ fn press(event: KeyEvent) {
 }
 
 view Page() {
-  <div class="page dark" on.keydown={press(event)} on.pointerup={sound.wake()}>
+  <div
+    class="page dark"
+    on.keydown={press(event)}
+    on.pointerdown={pressing.pointer_down(event)}
+    on.pointerup={sound.wake()}
+  >
     <Header/>
     <main>
       <Scores/>

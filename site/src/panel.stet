@@ -1,5 +1,6 @@
 // What's written beside the picture: the score, the trace of a move, and the moves so far.
 import icons { Icon }
+import ./pressing
 import ./rules/heap { Side }
 import ./rules/scrap { pounds }
 import ./session
@@ -37,7 +38,7 @@ pub view Trace() {
       if move is :lift(id) and session.game.heap.holds(id) { <Load id={id}/> }
       <Remarks remarks={words.forecast(session.setup, session.game, move)}/>
       if session.picked == move and session.game.allows(move) {
-        <button id="confirm" class="primary" on.click={session.attempt(move)}>
+        <button id="confirm" class="primary" on.click={session.attempt(move, pressing.finish())}>
           if move is :lift(_) { "Lift it" } else { "Snip it" }
         </button>
       }

@@ -50,6 +50,12 @@ test "a click only traces a piece that a move has left under a still mouse" {
   expect log(tab)[0] == "Red lifted the anchor for £12."
 }
 
+// A test's tab has no stylus, so this asks how each kind of press would be taken.
+test "a stylus taps as a finger does, and a mouse doesn't" {
+  expect is_tap(PointerEvent { touch: true }) and not is_tap(PointerEvent {})
+  expect is_tap(PointerEvent { pen: true })
+}
+
 type Hand = mouse | finger | space | enter
 
 // Gets ready to press a button, which may itself trace its move.

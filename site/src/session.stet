@@ -1,5 +1,6 @@
 // The bout that's being played, the move that's being acted out, and the one that's being traced.
 import ./picture/motion { Show }
+import ./pressing { Press }
 import ./rules/bout { Bout, Setup, Turn }
 import ./rules/game { Move }
 import ./rules/rival { Rival, Thought }
@@ -93,12 +94,16 @@ fn drop_plans() {
 }
 
 // This is a person's move, which may be refused. The mouse and the focus can be on different
-// things, so a press on one that isn't being traced only traces it.
-pub fn attempt(move: Move) {
+// things, so a press only traces its move unless that was traced when it began, and still is.
+pub fn attempt(move: Move, press: Press) {
   if not @takes_input { return }
   if @aim != move {
     hover(move)
-  } else if @game.allows(move) {
+    return
+  }
+
+  if press.traced != move { return }
+  if @game.allows(move) {
     make(move)
   } else if move is :lift(id) and @game.heap.obstacle(id, @game.limit) == :too_heavy {
     act_out(Show(@game, move))
@@ -107,14 +112,14 @@ pub fn attempt(move: Move) {
 
 // A finger can't hover, so its first tap traces a move and its second makes it. A tap that comes
 // before a person's turn only points.
-pub fn tap(move: Move) {
+pub fn tap(move: Move, press: Press) {
   if not @takes_input {
     hover(move)
     return
   }
 
   @hovered = none
-  if @picked == move { attempt(move) } else { @picked = move }
+  if @picked == move { attempt(move, press) } else { @picked = move }
 }
 
 pub fn put_down() {

@@ -7,6 +7,7 @@ import ./picture/pen { draw, fresh_pen }
 import ./picture/scene { still }
 import ./picture/targets { Target, next_toward, targets }
 import ./picture/tracing { traced, with_safe_marks }
+import ./pressing
 import ./session
 import ./words
 
@@ -16,12 +17,6 @@ var pixels = 0.0
 
 // Tags and rings are drawn larger in a small picture, so that they can still be read.
 live label_scale = if @shown_width < 700 { 1.35 } else { 1.0 }
-
-// Some browsers don't say whether a click came from a finger, so this goes by the press before it.
-var is_touching = false
-
-// Many a stylus can't hover either.
-fn is_tap(press: PointerEvent) -> Bool { press.touch or press.pen }
 
 // How far along the gantry the crane is, and where it's heading.
 var crane_x = width / 2.0
@@ -116,7 +111,7 @@ pub fn steer(event: KeyEvent) {
 }
 
 pub view Stage() {
-  <div class="stage" on.pointerdown={@is_touching = is_tap(event)}>
+  <div class="stage">
     <div class="picture" on.mount={watch_size(element)}>
       <canvas id="backdrop" role="img" aria-label="A drained canal under a gantry crane"></canvas>
       <canvas id="scene" role="presentation" on.click={session.put_down()}></canvas>
@@ -146,10 +141,11 @@ view TargetButton(target: Target) {
     }
     on.blur={session.unhover(target.move)}
     on.click={
-      if @is_touching and event.click_count > 0 {
-        session.tap(target.move)
+      press = pressing.finish()
+      if press.is_tap {
+        session.tap(target.move, press)
       } else {
-        session.attempt(target.move)
+        session.attempt(target.move, press)
       }
     }
   ></button>

@@ -164,12 +164,6 @@ test "on a phone, one tap only traces, and a second on the same thing makes the 
   expect log(tab) == ["You lifted the anchor for £12."]
 }
 
-// A test's tab has no stylus, so this asks how each kind of press would be taken.
-test "a stylus taps as a finger does, and a mouse doesn't" {
-  expect is_tap(PointerEvent { touch: true }) and not is_tap(PointerEvent {})
-  expect is_tap(PointerEvent { pen: true })
-}
-
 test "a tapped move can be confirmed by its button, unless the crane would refuse it" {
   tab = open_on_phone()
   tab.tap("Lift the bedspring")
