@@ -1,5 +1,6 @@
 // Tracing a move leaves the picture where it is, however the page is scrolled.
-import test_tabs { BoundingBox, BrowserTab, css, wait }
+import random
+import test_tabs { BoundingBox, BrowserTab, becomes_true, css, wait }
 import ./playing { heading, log, open_game }
 
 with test_tabs
@@ -31,4 +32,63 @@ test "on a phone that's scrolled to its foot, two taps on a ring snip it" {
   tab.tap("Snip {hook}")
   wait(2s)
   expect log(tab).last() == "You snipped {hook}."
+}
+
+fn is_in_view(box: BoundingBox, height: Int) -> Bool {
+  box.y >= 0.0 and box.y + box.height <= F64(height)
+}
+
+// The pieces and rings that can be reached without scrolling.
+fn moves_in_view(tab: BrowserTab, height: Int) -> List<Text> {
+  var found = List<Text>()
+  for at, box in tab.bounding_boxes(css(".target")) {
+    if not is_in_view(box, height) { continue }
+    button = css(".target:nth-child({at + 1} of .target)")
+    found.push(tab.attribute(button, "aria-label") else panic("no label"))
+  }
+
+  found
+}
+
+const windows = [(390, 760), (320, 568), (740, 360), (1100, 600)]
+
+test "no trace moves the picture, whatever came before it and however far the page is scrolled" {
+  set_time_limit(120s)
+  ((width, height), is_touch) = (windows[each(0..windows.size)], each(true, false))
+  var rng = random.stream(width, Int(is_touch))
+  tab = open_game(heap: 1 + rng.below(40), has_touch: is_touch)
+  tab.resize(width, height)
+  for _ in 0..10 {
+    scroll_to_foot(tab)
+    if rng.chance(0.25) { tab.scroll_by(css(".trace"), 0.0, -F64(rng.below(60))) }
+    wait(300ms)
+    before = picture(tab)
+    untraced = moves_in_view(tab, height).filter(move => move != heading(tab))
+    move = rng.choice(untraced) else panic("the heap is out of sight")
+    if is_touch { tab.tap(move) } else { tab.hover(move) }
+    wait(300ms)
+    expect picture(tab) == before and heading(tab) == move
+    if is_touch {
+      expect tab.count(css("#confirm")) == tab.count(css("[aria-label='{move}'].allowed"))
+    }
+  }
+}
+
+test "a tap on Hint leaves the picture where it is, even if the hint's button is out of sight" {
+  tab = open_game(heap: 7, has_touch: true)
+  tab.resize(740, 360)
+  before = picture(tab)
+  tab.tap("Hint")
+  expect becomes_true(2s, () => tab.is_visible("Lift it"))
+  wait(300ms)
+  expect picture(tab) == before and tab.is_focused("Lift it")
+  expect not is_in_view(tab.bounding_box("Lift it"), 360)
+}
+
+test "the key for Hint brings the hint's button into view" {
+  tab = open_game(heap: 7)
+  tab.resize(740, 360)
+  tab.press("h")
+  expect becomes_true(2s, () => tab.is_visible("Lift it"))
+  expect is_in_view(tab.bounding_box("Lift it"), 360)
 }
