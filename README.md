@@ -24,6 +24,10 @@ trace, or if a move has left a piece under a still mouse.
 Escape, or a click on the sky, ends a trace. A shortcut runs once, however long its key is held.
 A trace's colors cover those of the safe waits, but a safe ring keeps its second circle.
 
+Tracing a move never shifts the picture, however the page is scrolled. If a short trace would shorten
+the page, there's a gap at its foot until you scroll up. Only the keys, and a click on Hint, scroll
+to what they give the focus to. A tap on Hint doesn't.
+
 Nothing that a move took away is traced once that move has been acted out. If you were pointing at
 it, the panel shows whose turn it is and how things stand. If you point at something that stays,
 during your own move or the rival's, it's traced when a person's turn begins. A tap at that time
@@ -204,6 +208,7 @@ show that it finds one.
 | picture/ | A game becomes a `Scene`, which is a plain value, and the painter puts that on the canvas. |
 | session.stet | The state: the bout, the move that's being traced, and the one that's being acted out. |
 | pressing.stet | What was traced when a press began, and whether it's a tap. |
+| scrolling.stet | Keeps the page from getting too short for where it's scrolled to. |
 | stage.stet | The canvases, with a clear button over each piece and ring. |
 | The rest | The panel, the dialogs, the words, saving and sound. |
 

@@ -14,6 +14,10 @@
 
 html, body { background: #121a20 }
 
+/* A long trace can bring in a scroll bar, which mustn't push the picture aside. */
+
+html { scrollbar-gutter: stable }
+
 .page {
   /* The picture is as large as it can be without making the window scroll. */
   --stage-width: max(30rem, (100dvh - var(--header-height) - 1rem) * 1200 / 860);

@@ -9,6 +9,7 @@ import ./new_game { NewGame }
 import ./panel { Aids, Announcements, Log, Scores, Trace }
 import ./pressing
 import ./rules/scrap { usual_limit }
+import ./scrolling
 import ./session
 import ./sound { Speaker, WebAudio }
 import ./stage { Stage }
@@ -40,6 +41,7 @@ fn press(event: KeyEvent) {
 view Page() {
   <div
     class="page dark"
+    style.min-height="calc(100dvh + {scrolling.depth}px)"
     on.keydown={press(event)}
     on.pointerdown={pressing.pointer_down(event)}
     on.pointerup={sound.wake()}

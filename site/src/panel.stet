@@ -96,7 +96,7 @@ pub view Aids() {
     <button
       disabled={not session.takes_input}
       aria-busy={session.hint.running}
-      on.click={session.hint()}
+      on.click={session.hint(is_tapped: pressing.finish().is_tap)}
     >
       <Icon name={icons.lightbulb}/>"Hint"
     </button>

@@ -1,4 +1,5 @@
 // The bout that's being played, the move that's being acted out, and the one that's being traced.
+import browser
 import ./picture/motion { Show }
 import ./pressing { Press }
 import ./rules/bout { Bout, Setup, Turn }
@@ -24,7 +25,7 @@ pub var marks_safe_waits = false
 var announced: Move? = none
 
 // A new bout can be equal to the one that it replaces, and the rival still has to start over.
-var bouts_started = 0
+pub var bouts_started = 0
 
 pub live setup = @bout.setup
 
@@ -149,7 +150,7 @@ task take_rivals_turn {
 }
 
 // A hint is what the strongest rival would play.
-pub action hint() {
+pub action hint(is_tapped: Bool = false) {
   skip if running
 
   claim before Thought.new(_, rival) { rival.is_strongest() }
@@ -158,9 +159,14 @@ pub action hint() {
   @picked = await think(:keeper)
   @hovered = none
 
-  // Enter should now make the move that's traced, and not the one that had the focus.
+  // Enter should now make the move that's traced, and not the one that had the focus. A tap mustn't
+  // scroll the page to that button, since the picture would move.
   await next_draw()
-  Window.focus("confirm")
+  if is_tapped {
+    document.element("button#confirm").focus(prevent_scroll: true)
+  } else {
+    Window.focus("confirm")
+  }
 }
 
 fn think(rival: Rival) -> Move? {

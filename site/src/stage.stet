@@ -12,7 +12,7 @@ import ./session
 import ./words
 
 // How wide the picture is, in the page's pixels and in the screen's own.
-var shown_width = 0
+pub var shown_width = 0
 var pixels = 0.0
 
 // Tags and rings are drawn larger in a small picture, so that they can still be read.
