@@ -1,6 +1,9 @@
 // Where rings are close together, a press picks the one whose middle is nearest.
-import test_tabs { BrowserTab, css, wait }
-import ./playing { log, open_game }
+import math { tau }
+import random
+import test_tabs { BoundingBox, BrowserTab, css, wait }
+import ./picture/geometry { Point, point }
+import ./playing { heading, log, open_game }
 
 with test_tabs
 
@@ -23,4 +26,42 @@ test "on a small screen, two taps on the middle of a ring snip that ring" {
   for _ in 0..2 { tap_middle(tab, "Snip {hook}") }
   wait(2s)
   expect log(tab) == ["Blue snipped {hook}."]
+}
+
+// A ring as it's laid out on the page, in pixels.
+data Ring { label: Text, box: BoundingBox }
+
+fn Ring.middle(self) -> Point { point(@box.x + @box.width / 2.0, @box.y + @box.height / 2.0) }
+
+fn rings_on(tab: BrowserTab) -> List<Ring> {
+  var found = List<Ring>()
+  for at, box in tab.bounding_boxes(css(".ring")) {
+    label = tab.attribute(css(".ring:nth-child({at + 1} of .ring)"), "aria-label")
+    found.push(Ring { label: label else panic("no label"), box })
+  }
+
+  found
+}
+
+test "at any size, a point within 11 px of some rings belongs to the one whose middle is nearest" {
+  set_time_limit(120s)
+  (width, height) = each((740, 360), (320, 568), (240, 320), (390, 760), (1280, 800))
+  var rng = random.new(width)
+  tab = open_game(heap: 1 + rng.below(9999))
+  tab.resize(width, height)
+  rings = rings_on(tab)
+  for ring in rings {
+    // A browser rounds to whole pixels, so this keeps a pixel clear of the rim, and of a tie.
+    for out in [0.0, 9.5 * rng.float(), 9.5] {
+      angle = tau * rng.float()
+      at = ring.middle() + point(angle.cos(), angle.sin()) * out
+      [nearest, next, ..] = rings.sorted_by(it => it.middle().distance_to(at)) else panic("too few")
+      if out > 0.0 and next.middle().distance_to(at) - nearest.middle().distance_to(at) < 2.0 {
+        continue
+      }
+
+      tab.point_at(nearest.label, at.x - nearest.box.x, at.y - nearest.box.y)
+      expect heading(tab) == nearest.label
+    }
+  }
 }
