@@ -24,6 +24,10 @@ trace, or if a move has left a piece under a still mouse.
 Escape, or a click on the sky, ends a trace. A shortcut runs once, however long its key is held.
 A trace's colors cover those of the safe waits, but a safe ring keeps its second circle.
 
+Where a finger or the mouse is within reach of more than one ring, it picks the one whose middle is
+nearest, and an exact tie may go to either. So a ring's middle picks that ring at any window size.
+A ring reaches at least 11 px from its middle, and within that it comes before a piece.
+
 Tracing a move never shifts the picture, however the page is scrolled. If a short trace would shorten
 the page, there's a gap at its foot until you scroll up. Only the keys, and a click on Hint, scroll
 to what they give the focus to. A tap on Hint doesn't.

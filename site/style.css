@@ -57,7 +57,7 @@ main {
 /* The picture */
 
 .stage { grid-area: stage; align-self: start; position: relative; overflow: clip; border-radius: 0.75rem }
-.picture { position: relative; aspect-ratio: 1200 / 860 }
+.picture { position: relative; aspect-ratio: 1200 / 860; container-type: inline-size }
 .picture canvas { position: absolute; inset: 0; width: 100%; height: 100% }
 
 .target, .target:hover, .target:active {
@@ -73,8 +73,20 @@ main {
   -webkit-tap-highlight-color: transparent;
 }
 
-.target.ring { border-radius: 50% }
 .target.allowed { cursor: pointer }
+
+/* A ring only takes presses within its patch. The button isn't clipped, so its focus ring is whole. */
+
+.target.ring { border-radius: 50%; pointer-events: none }
+
+.target.ring::before {
+  content: "";
+  position: absolute;
+  inset: 0;
+  border-radius: inherit;
+  clip-path: var(--patch);
+  pointer-events: auto;
+}
 
 /* The score */
 

@@ -3,7 +3,7 @@ import math { tau }
 import random
 import test_tabs { BoundingBox, BrowserTab, css, wait }
 import ./picture/geometry { Point, point }
-import ./playing { heading, log, open_game }
+import ./playing { first_allowed, heading, log, open_game, play }
 
 with test_tabs
 
@@ -48,15 +48,18 @@ test "at any size, a point within 11 px of some rings belongs to the one whose m
   (width, height) = each((740, 360), (320, 568), (240, 320), (390, 760), (1280, 800))
   var rng = random.new(width)
   tab = open_game(heap: 1 + rng.below(9999))
+
+  // The rings move as the heap settles, and their patches have to follow.
+  play(tab, first_allowed(tab))
   tab.resize(width, height)
   rings = rings_on(tab)
   for ring in rings {
-    // A browser rounds to whole pixels, so this keeps a pixel clear of the rim, and of a tie.
+    // A browser rounds, so this keeps just clear of the rim, and of a tie.
     for out in [0.0, 9.5 * rng.float(), 9.5] {
       angle = tau * rng.float()
       at = ring.middle() + point(angle.cos(), angle.sin()) * out
       [nearest, next, ..] = rings.sorted_by(it => it.middle().distance_to(at)) else panic("too few")
-      if out > 0.0 and next.middle().distance_to(at) - nearest.middle().distance_to(at) < 2.0 {
+      if out > 0.0 and next.middle().distance_to(at) - nearest.middle().distance_to(at) < 0.5 {
         continue
       }
 

@@ -1,8 +1,9 @@
 // The canal, drawn on canvases that fit the window.
 import browser
 import ./picture/backdrop { backdrop }
-import ./picture/geometry { blend, height, parked_y, point, width }
+import ./picture/geometry { Point, blend, height, parked_y, point, width }
 import ./picture/painter { paint }
+import ./picture/patches { patch }
 import ./picture/pen { draw, fresh_pen }
 import ./picture/scene { still }
 import ./picture/targets { Target, next_toward, targets }
@@ -85,6 +86,26 @@ live all_targets = targets(session.game.heap)
 
 // The trace only ever names a piece or a hook that's in the picture.
 tested claim if session.aim is some(move) { @all_targets.any(target => target.move == move) }
+
+// Rings' buttons overlap in a small picture, so each only takes presses within its own patch.
+// Markup can't give a style a list of corners.
+task share_out_patches {
+  restart on @all_targets
+
+  await next_draw()
+  rings = @all_targets.filter(target => target.move is :snip(_))
+  middles = rings.map(ring => ring.middle)
+  for ring in rings {
+    corners = patch(ring.middle, middles).map(corner => css_position(corner - ring.middle))
+    button = document.element("button#{ring.id}")
+    button.style.set_property("--patch", "polygon({corners.join(", ")})")
+  }
+}
+
+// A place that's this far from a button's middle. A cqw is a hundredth of the picture's width.
+fn css_position(offset: Point) -> Text {
+  "calc(50% + {100.0 * offset.x / width}cqw) calc(50% + {100.0 * offset.y / width}cqw)"
+}
 
 var last_focused: Target? = none
 

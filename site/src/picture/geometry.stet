@@ -7,6 +7,7 @@ pub Point is vector
 pub fn point(x: F64, y: F64) -> Point { Point { x, y } }
 pub fn Point.distance_to(self, other: Point) -> F64 { (other.x - @x).hypot(other.y - @y) }
 pub fn Point.toward(self, other: Point, share: F64) -> Point { self + (other - self) * share }
+pub fn Point.along(self, direction: Point) -> F64 { @x * direction.x + @y * direction.y }
 
 pub fn blend(from: F64, to: F64, share: F64) -> F64 { from + (to - from) * share }
 

@@ -51,11 +51,9 @@ pub fn targets(heap: Heap) -> List<Target> {
 // first. The arrow that points at a target then always gets nearer to it, so none is out of reach.
 pub fn next_toward(all: [Target], from: Point, direction: Point) -> Target? {
   sideways = point(direction.y, -direction.x)
-  all.filter(target => along(target.middle - from, direction) > 0.0).min_by(target => {
+  all.filter(target => (target.middle - from).along(direction) > 0.0).min_by(target => {
     way = target.middle - from
-    (ahead, aside) = (along(way, direction), along(way, sideways).abs())
+    (ahead, aside) = (way.along(direction), way.along(sideways).abs())
     (aside > ahead, ahead + aside)
   })
 }
-
-fn along(way: Point, direction: Point) -> F64 { way.x * direction.x + way.y * direction.y }
