@@ -89,6 +89,23 @@ def check(browser):
     expect_picture_back_after_reset(browser)
     assert browser.evaluate("texts('.trace h2, .log li')") == ["Blue’s turn"]
 
+    # It comes back every time, with whatever is marked and traced.
+    ring = "document.querySelector('.ring:last-child')"
+    browser.evaluate(f"all('.aids button')[0].click(); {ring}.click()")
+    assert browser.becomes_true("picture() != remembered")
+    remember_picture(browser)
+    expect_picture_back_after_reset(browser)
+
+    # A reset in the middle of a move ends with the picture that the same move gives without one.
+    browser.evaluate(f"{ring}.click()")
+    assert browser.becomes_true("all('.log li').length == 1")
+    remember_picture(browser)
+    browser.evaluate("all('.aids button')[2].click()")
+    for _ in range(2):
+        browser.evaluate(f"{ring}.click()")
+    expect_picture_back_after_reset(browser)
+    assert browser.evaluate("all('.log li').length") == 1
+
 
 server = http.server.ThreadingHTTPServer(
     ("127.0.0.1", int(os.environ["PORT"])), functools.partial(Site, directory=os.environ["SITE"]))
