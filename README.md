@@ -39,6 +39,8 @@ doesn't count as the first of the two.
 
 **Undo** takes back your latest move, and the rival's reply to it.
 
+If the browser resets its graphics, the whole picture comes back by itself.
+
 Every heap number keeps its heap for good, since people save and share the numbers.
 
 The game is kept across a reload. There's one saved game, and a new game replaces it for good:

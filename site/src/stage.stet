@@ -66,9 +66,16 @@ fn canvas_named(id: Str) -> HTMLCanvasElement? {
   document.get_element_by_id(id)?.as<HTMLCanvasElement>()
 }
 
+// A browser that resets its graphics gives each canvas back empty.
+var canvases_restored = 0
+
+fn watch_resets(canvas: HTMLCanvasElement) {
+  canvas.on_contextrestored(_ => @canvases_restored += 1)
+}
+
 task paint_backdrop {
   run while @pixels > 0.0
-  restart on @pixels
+  restart on @pixels, @canvases_restored
 
   canvas = canvas_named("backdrop") else return
   if fresh_pen(canvas, @pixels) is some(pen) { draw(pen, backdrop()) }
@@ -76,7 +83,7 @@ task paint_backdrop {
 
 task paint_scene {
   run while @pixels > 0.0
-  restart on @pixels, @scene, @label_scale
+  restart on @pixels, @scene, @label_scale, @canvases_restored
 
   canvas = canvas_named("scene") else return
   if fresh_pen(canvas, @pixels) is some(pen) { paint(pen, @scene, @label_scale) }
@@ -134,8 +141,18 @@ pub fn steer(event: KeyEvent) {
 pub view Stage() {
   <div class="stage">
     <div class="picture" on.mount={watch_size(element)}>
-      <canvas id="backdrop" role="img" aria-label="A drained canal under a gantry crane"></canvas>
-      <canvas id="scene" role="presentation" on.click={session.put_down()}></canvas>
+      <canvas
+        id="backdrop"
+        role="img"
+        aria-label="A drained canal under a gantry crane"
+        on.mount={watch_resets(element)}
+      ></canvas>
+      <canvas
+        id="scene"
+        role="presentation"
+        on.click={session.put_down()}
+        on.mount={watch_resets(element)}
+      ></canvas>
       for target in @all_targets { <TargetButton target={target}/> }
     </div>
   </div>
