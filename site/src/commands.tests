@@ -78,3 +78,36 @@ test "Escape still closes a dialog, and leaves a hint that's behind it" {
   tab.press("escape")
   expect tab.count(css("dialog")) == 0 and tab.is_visible("Lift it")
 }
+
+const hint_made = "Blue lifted the pram and the garden gate for £12."
+
+fn open_with_hint() -> BrowserTab {
+  tab = open_game(heap: 7)
+  tab.press("h")
+  expect becomes_true(2s, () => tab.is_visible("Lift it"))
+  tab
+}
+
+fn cross_heap(tab: BrowserTab) {
+  tab.hover("Lift the oil drum")
+  tab.hover(css("h1"))
+}
+
+test "Enter makes a hint that has come back after the mouse crossed the heap" {
+  tab = open_with_hint()
+  cross_heap(tab)
+  tab.press("enter")
+  wait(3200ms)
+  expect log(tab) == [hint_made]
+}
+
+test "Enter works a control that has been given the focus since the hint" {
+  tab = open_with_hint()
+  is_focused_first = each(true, false)
+  if is_focused_first { tab.focus("Safe waits") }
+  cross_heap(tab)
+  if not is_focused_first { tab.focus("Safe waits") }
+  tab.press("enter")
+  wait(3200ms)
+  expect tab.attribute("Safe waits", "aria-pressed") == "true" and log(tab).is_empty()
+}
