@@ -111,3 +111,38 @@ test "Enter works a control that has been given the focus since the hint" {
   wait(3200ms)
   expect tab.attribute("Safe waits", "aria-pressed") == "true" and log(tab).is_empty()
 }
+
+// What a person may do between a hint and Enter, without giving the focus to a control.
+type Detour = cross_heap | rest_on_hint | rest_on_other | click_title | read_help
+
+fn Detour.follow(self, tab: BrowserTab) {
+  match self {
+    :cross_heap => cross_heap(tab)
+    :rest_on_hint => tab.hover("Lift the pram")
+    :rest_on_other => tab.hover("Lift the oil drum")
+    :click_title => tab.click(css("h1"))
+    :read_help => {
+      tab.press("?")
+      tab.click("Back to the canal")
+      tab.hover(css("h1"))
+    }
+  }
+}
+
+test "after any two detours, Enter makes the hint just if it's shown" {
+  set_time_limit(120s)
+  first = Detour.all[each(0..Detour.all.size)]
+  tab = open_game(heap: 7)
+  tab.set_reduced_motion(true)
+  for second in Detour.all {
+    tab.press("h")
+    expect becomes_true(2s, () => tab.is_visible("Lift it"))
+    for detour in [first, second] { detour.follow(tab) }
+    is_shown = tab.is_visible("Lift it")
+    expect is_shown == (second != :rest_on_other)
+    tab.press("enter")
+    wait(500ms)
+    expect log(tab) == if is_shown { [hint_made] } else { [] }
+    tab.press("u")
+  }
+}
