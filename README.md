@@ -17,6 +17,7 @@ tap once to trace and again to move. Every stylus takes two taps too, even one t
 The arrow keys and Enter work as well, and `?` lists the other keys.
 The trace shows the load, what the move would uncover or lighten, and the best prize that it would
 leave. **Safe waits** marks the snips that leave none, and **Hint** asks the strongest rival.
+Enter makes a hint whenever its button is shown, unless you've given another control the focus.
 
 A move is only made if it was already traced when the press that makes it began, and still is. Any
 other click, tap or key press on it only traces it. So a click takes two if a key has changed the

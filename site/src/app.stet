@@ -34,6 +34,8 @@ fn press(event: KeyEvent) {
     some(:new_game) => @open_sheet = :new_game
     some(:mute) => sound.toggle()
     some(:help) => @open_sheet = :help
+    // A hint's button takes the focus with it when it goes, and comes back without it.
+    none if event.key == "Enter" and event.target_is_self and not event.repeat => session.confirm(pressing.finish())
     none => stage.steer(event)
   }
 }

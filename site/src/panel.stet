@@ -37,8 +37,8 @@ pub view Trace() {
       <h2>{words.order(session.game.heap, move)}</h2>
       if move is :lift(id) and session.game.heap.holds(id) { <Load id={id}/> }
       <Remarks remarks={words.forecast(session.setup, session.game, move)}/>
-      if session.picked == move and session.game.allows(move) {
-        <button id="confirm" class="primary" on.click={session.attempt(move, pressing.finish())}>
+      if session.offered == move {
+        <button id="confirm" class="primary" on.click={session.confirm(pressing.finish())}>
           if move is :lift(_) { "Lift it" } else { "Snip it" }
         </button>
       }
