@@ -1,6 +1,6 @@
 #!/usr/bin/env python3
-# Restarts Chromium's GPU process under the built site, which a page test can't do, and checks that
-# the whole picture comes back by itself.
+# Tries the built site with what a page test can't do: a restart of Chromium's GPU process, and taps
+# that are timed by the real clock.
 import functools, http.server, json, os, shutil, subprocess, sys, tempfile, threading, time
 
 
@@ -10,7 +10,7 @@ class Site(http.server.SimpleHTTPRequestHandler):
 
 
 class Browser:
-    """A headless Chromium with one tab, driven by the DevTools protocol over a pipe."""
+    """A headless Chromium, driven by the DevTools protocol over a pipe."""
 
     def __init__(self, profile):
         program = os.environ.get("CHROME") or os.environ.get("CHROME_PATH") or shutil.which("chromium")
@@ -21,6 +21,8 @@ class Browser:
             ["sh", "-c", 'exec "$@" 3<&0 4>&1 </dev/null >/dev/null 2>&1', "sh", program, *flags],
             stdin=subprocess.PIPE, stdout=subprocess.PIPE)
         self.calls, self.unread = 0, b""
+
+    def open_tab(self):
         target = self.call("Target.createTarget", url="about:blank")["targetId"]
         self.tab = self.call("Target.attachToTarget", targetId=target, flatten=True)["sessionId"]
 
@@ -55,8 +57,9 @@ class Browser:
         self.process.wait()
 
 
-def open_heap_7(browser):
-    saved = json.dumps({"setup": {"heap_number": 7, "starter": "left"}, "moves": []})
+def open_game(browser, heap, width, height):
+    browser.open_tab()
+    saved = json.dumps({"setup": {"heap_number": heap, "starter": "left"}, "moves": []})
     browser.call("Page.enable", browser.tab)
     browser.call("Page.addScriptToEvaluateOnNewDocument", browser.tab, source=f"""
         localStorage.bout = {json.dumps(saved)}
@@ -67,7 +70,7 @@ def open_heap_7(browser):
         addEventListener("contextrestored", () => restored += 1, true)
     """)
     browser.call("Emulation.setDeviceMetricsOverride", browser.tab,
-                 width=1280, height=800, deviceScaleFactor=1, mobile=False)
+                 width=width, height=height, deviceScaleFactor=1, mobile=width < 600)
     browser.call("Page.navigate", browser.tab, url=os.environ["URL"])
     assert browser.becomes_true("all('canvas').length > 0 && all('canvas').every(isPainted)")
 
@@ -83,8 +86,8 @@ def expect_picture_back_after_reset(browser):
     assert browser.becomes_true("picture() == remembered"), "the picture didn't come back"
 
 
-def check(browser):
-    open_heap_7(browser)
+def check_graphics_reset(browser):
+    open_game(browser, 7, 1280, 800)
     remember_picture(browser)
     expect_picture_back_after_reset(browser)
     assert browser.evaluate("texts('.trace h2, .log li')") == ["Blue’s turn"]
@@ -107,12 +110,30 @@ def check(browser):
     assert browser.evaluate("all('.log li').length") == 1
 
 
+def tap(browser, label):
+    box = browser.evaluate(f"all('.target').find(it => it.ariaLabel == '{label}').getBoundingClientRect().toJSON()")
+    middle = {"x": box["x"] + box["width"] / 2, "y": box["y"] + box["height"] / 2}
+    browser.call("Input.dispatchTouchEvent", browser.tab, type="touchStart", touchPoints=[middle])
+    browser.call("Input.dispatchTouchEvent", browser.tab, type="touchEnd", touchPoints=[])
+
+
+def check_quick_tap_after_scroll(browser):
+    open_game(browser, 3, 390, 760)
+    browser.call("Emulation.setTouchEmulationEnabled", browser.tab, enabled=True)
+    tap(browser, "Lift the handcart")
+    assert browser.becomes_true("texts('#confirm') == 'Lift it'")
+    browser.evaluate("scrollTo(0, 2000)")
+    tap(browser, "Snip the oil drum from the bedspring")
+    assert browser.becomes_true("texts('#confirm') == 'Snip it'"), "the tap didn't offer its button"
+
+
 server = http.server.ThreadingHTTPServer(
     ("127.0.0.1", int(os.environ["PORT"])), functools.partial(Site, directory=os.environ["SITE"]))
 threading.Thread(target=server.serve_forever, daemon=True).start()
 with tempfile.TemporaryDirectory(ignore_cleanup_errors=True) as profile:
     browser = Browser(profile)
     try:
-        check(browser)
+        check_graphics_reset(browser)
+        check_quick_tap_after_scroll(browser)
     finally:
         browser.close()
