@@ -35,7 +35,8 @@ fn press(event: KeyEvent) {
     some(:mute) => sound.toggle()
     some(:help) => @open_sheet = :help
     // A hint's button takes the focus with it when it goes, and comes back without it.
-    none if event.key == "Enter" and event.target_is_self and not event.repeat => session.confirm(pressing.finish())
+    none if event.key == "Enter" and event.target_is_self and not event.repeat =>
+      session.confirm(pressing.finish())
     none => stage.steer(event)
   }
 }

@@ -8,12 +8,16 @@ pub type Press { pub readonly traced: Move?, pub readonly is_tap: Bool = false }
 
 var under_way: Press? = none
 
+// Whether the latest pointer to go down was one that taps.
+pub var is_tapping = false
+
 // Many a stylus can't hover either.
 fn is_tap(event: PointerEvent) -> Bool { event.touch or event.pen }
 
 // The whole page calls these two, since a button can appear under a press that began elsewhere.
 pub fn pointer_down(event: PointerEvent) {
-  @under_way = Press { traced: session.aim, is_tap: is_tap(event) }
+  @is_tapping = is_tap(event)
+  @under_way = Press { traced: session.aim, is_tap: @is_tapping }
 }
 
 pub fn key_down(event: KeyEvent) {

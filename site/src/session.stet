@@ -17,7 +17,7 @@ pub var progress = 0.0
 var hovered: Move? = none
 
 // The move that a tap or a hint has picked out, which waits to be confirmed.
-var picked: Move? = none
+pub var picked: Move? = none
 
 pub var marks_safe_waits = false
 
@@ -48,7 +48,11 @@ live pointed_at = if @hovered is some(move) and @game.is_in_canal(move) { @hover
 pub live aim = if @takes_input { @pointed_at else @picked } else { @move_in_hand else @announced }
 
 // The move that the panel has a button for.
-pub live offered = if @picked is some(move) and @aim == move and @game.allows(move) { @picked } else { none }
+pub live offered = if @picked is some(move) and @aim == move and @game.allows(move) {
+  @picked
+} else {
+  none
+}
 
 // What's shown lags behind the bout by just the move that's being acted out.
 tested claim if @move_in_hand is some(move) {

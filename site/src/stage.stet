@@ -160,6 +160,10 @@ pub view Stage() {
 
 // A clear button over each piece and ring makes the canvas work with keys and screen readers too.
 view TargetButton(target: Target) {
+  // Stet drops a quick second tap if a scroll has brought another button under it. While another
+  // move is picked, a tap here can only trace, so it's safe to let through.
+  live only_traces = pressing.is_tapping and session.picked is some(other) and other != target.move
+
   <button
     id={target.id}
     class="target plain"
@@ -167,6 +171,7 @@ view TargetButton(target: Target) {
     class.allowed={session.takes_input and session.game.allows(target.move)}
     aria-label={words.order(session.game.heap, target.move)}
     aria-describedby="trace"
+    data-allow-double-press={if @only_traces { some("") } else { none }}
     style.left="{100.0 * target.middle.x / width}%"
     style.top="{100.0 * target.middle.y / height}%"
     style.width="{100.0 * target.size.x / width}%"
