@@ -6,7 +6,7 @@ heaps, with a choice of cranes, and unlimited or rationed snips. It's a web page
 canvas, written in Stet. Stet's pages are experimental, and this one has only been tried in Chromium.
 
     stet run --watch    # serves it at http://127.0.0.1:8080
-    stet test           # needs Node 22.15 or later, and Chromium
+    stet test           # needs Node 22.15 or later, and Chromium. --scripts needs Python 3 too
     stet prove
     stet release        # writes the site to site/dist
 
@@ -20,7 +20,7 @@ leave. **Safe waits** marks the snips that leave none, and **Hint** asks the str
 Enter makes a hint whenever its button is shown, unless you've given another control the focus.
 
 A move is only made if it was already traced when the press that makes it began, and still is. Any
-other click, tap or key press on it only traces it. So a click takes two if a key has changed the
+other click, tap or key press on it only traces it. So it takes two clicks if a key has changed the
 trace, or if a move has left a piece under a still mouse.
 Escape, or a click on the sky, ends a trace. A shortcut runs once, however long its key is held.
 A trace's colors cover those of the safe waits, but a safe ring keeps its second circle.
@@ -29,9 +29,9 @@ Where a finger or the mouse is within reach of more than one ring, it picks the 
 nearest, and an exact tie may go to either. So a ring's middle picks that ring at any window size.
 A ring reaches at least 11 px from its middle, and within that it comes before a piece.
 
-Tracing a move never shifts the picture, however the page is scrolled. If a short trace would shorten
-the page, there's a gap at its foot until you scroll up. Only the keys, and a click on Hint, scroll
-to what they give the focus to. A tap on Hint doesn't.
+Tracing a move by a tap or by pointing never shifts the picture, however the page is scrolled. If a
+short trace would shorten the page, there's a gap at its foot until you scroll up. The keys, and a
+mouse's click on Hint, do scroll to the button that they give the focus to. A tap on Hint doesn't.
 
 Nothing that a move took away is traced once that move has been acted out. If you were pointing at
 it, the panel shows whose turn it is and how things stand. If you point at something that stays,
@@ -111,8 +111,8 @@ couldn't snip then. In an Unlimited game they make the moves that they did befor
 These rules hold for every heap and every crane. Most of their claims are in site/src/rules.
 
 The proofs cover the game that's behind the page. They don't cover the page's words and drawing, or that
-a click, tap or key picks the move that you meant. Those are only tested, and REVIEWS.md has two cases
-in which a press picks wrongly. Nor is it proved that the page never stops on an error.
+a click, tap or key picks the move that you meant. Those are only tested. Nor is it proved that the page
+never stops on an error.
 
 **The game**
 
@@ -198,6 +198,12 @@ in which a press picks wrongly. Nor is it proved that the page never stops on an
 - That the trace only names what's still in the canal, that what's shown is the game but for the move
   that's being acted out, and that a hint, a tap or a rival's plan only stands on that player's turn.
   These are tested claims in stage.stet and session.stet, which every page test tries.
+- That a press only makes the move that was traced when it began, for the mouse, a finger, Space and
+  Enter, while the trace changes before and during it.
+- That a point goes to the nearest ring, through some drawn games, and on the page at five sizes.
+- That a trace leaves the picture still on a scrolled page, at four sizes. The tests' browser has no
+  scroll bars, so the room that's kept for one was only tried by hand.
+- That the same picture comes back when Chromium's GPU process restarts, by test/chromium.py.
 - All else that the page shows and does: its words and figures, some pixels of the canvas, its
   buttons, reloading, touch and keys. Each move's tones are counted, but nobody has listened to
   them, and no real stylus has been tried.

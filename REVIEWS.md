@@ -1,5 +1,8 @@
 # Reviews
 
+The four bugs in these two reviews have since been fixed, as has Enter after a hint. The owner has
+ruled out cranes of 60 and 70 kg, and isn't asking for the other points.
+
 ## 2027-01-09, second review, at b64605d
 
 Two more bugs, both in the page. I found none in the rules, the scores or saving. The code hasn't
