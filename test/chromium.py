@@ -71,7 +71,7 @@ def open_game(browser, heap, width, height):
     """)
     browser.call("Emulation.setDeviceMetricsOverride", browser.tab,
                  width=width, height=height, deviceScaleFactor=1, mobile=width < 600)
-    browser.call("Page.navigate", browser.tab, url=os.environ["URL"])
+    browser.call("Page.navigate", browser.tab, url=f"http://127.0.0.1:{server.server_port}/")
     assert browser.becomes_true("all('canvas').length > 0 && all('canvas').every(isPainted)")
 
 
@@ -128,7 +128,7 @@ def check_quick_tap_after_scroll(browser):
 
 
 server = http.server.ThreadingHTTPServer(
-    ("127.0.0.1", int(os.environ["PORT"])), functools.partial(Site, directory=os.environ["SITE"]))
+    ("127.0.0.1", 0), functools.partial(Site, directory=os.environ["SITE"]))
 threading.Thread(target=server.serve_forever, daemon=True).start()
 with tempfile.TemporaryDirectory(ignore_cleanup_errors=True) as profile:
     browser = Browser(profile)
