@@ -146,3 +146,22 @@ test "after any two detours, Enter makes the hint just if it's shown" {
     tab.press("u")
   }
 }
+
+fn marks_safe_waits(tab: BrowserTab) -> Bool {
+  tab.attribute("Safe waits", "aria-pressed") == "true"
+}
+
+test "Safe waits stays pressed through a move, Undo and a new game, but not a reload" {
+  tab = open_game(heap: 7)
+  tab.press("s")
+  play(tab, "Lift the oil drum")
+  expect log(tab).size == 1 and marks_safe_waits(tab)
+  tab.click("Undo")
+  expect log(tab).is_empty() and marks_safe_waits(tab)
+  tab.click("New game")
+  tab.type("Heap number", "1")
+  tab.click("Start")
+  expect tab.is_visible("Heap 1") and marks_safe_waits(tab)
+  tab.reload()
+  expect tab.attribute("Safe waits", "aria-pressed") == "false"
+}

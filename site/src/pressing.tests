@@ -1,6 +1,6 @@
 // A press only makes a move that was already traced when it began.
 import random
-import test_tabs { BrowserTab, css, wait }
+import test_tabs { BrowserTab, becomes_true, css, wait }
 import ./playing { heading, log, open_game, order_behind, play }
 
 with test_tabs
@@ -150,4 +150,41 @@ test "a finger that's already down doesn't make a hint whose button appears unde
   expect log(tab).is_empty()
   play(tab, "Lift it")
   expect log(tab) == ["Blue lifted the pram and the garden gate for £12."]
+}
+
+test "Space makes the move that an arrow key has traced" {
+  tab = open_game()
+  tab.press("down")
+  expect heading(tab) == "Lift the anchor"
+  tab.press("space")
+  wait(3200ms)
+  expect log(tab) == ["Blue lifted the anchor for £12."]
+}
+
+test "a screen reader's click, with no press behind it, traces a move, and a second makes it" {
+  tab = open_game(heap: 7)
+  tab.fire_event("Lift the oil drum", "click")
+  wait(3200ms)
+  expect heading(tab) == "Lift the oil drum" and log(tab).is_empty()
+  tab.fire_event("Lift the oil drum", "click")
+  wait(3200ms)
+  expect log(tab) == [drum_lifted]
+}
+
+test "a tap before the player's turn traces its move, but isn't the first of the two taps" {
+  tab = open_game(against: "Nipper", has_touch: true)
+  tab.resize(390, 760)
+  snip = "Snip the tyre from the racing bike"
+  for _ in 0..2 { tab.tap("Lift the anchor") }
+  wait(1s)
+  tab.tap(snip)
+  expect becomes_true(10s, () => log(tab).size == 2)
+  expect log(tab)[0] == "Nipper lifted the milk churn for £5."
+  expect heading(tab) == snip and not tab.is_visible("Snip it")
+  tab.tap(snip)
+  wait(2s)
+  expect tab.is_visible("Snip it") and log(tab).size == 2
+  tab.tap(snip)
+  expect becomes_true(2s, () => log(tab).size == 3)
+  expect log(tab)[0] == "You snipped the tyre from the racing bike."
 }

@@ -92,3 +92,20 @@ test "the key for Hint brings the hint's button into view" {
   expect becomes_true(2s, () => tab.is_visible("Lift it"))
   expect is_in_view(tab.bounding_box("Lift it"), 360)
 }
+
+// A page scrolls by whole pixels.
+fn page_length(tab: BrowserTab) -> F64 { tab.bounding_box(css(".page")).height.round() }
+
+test "a shorter trace leaves a gap at the page's foot, until the page is scrolled up" {
+  tab = open_game(against: "Nipper", heap: 3, has_touch: true)
+  tab.resize(390, 760)
+  tab.tap("Lift the handcart")
+  scroll_to_foot(tab)
+  long = page_length(tab)
+  tab.tap("Snip the oil drum from the bedspring")
+  wait(1s)
+  expect heading(tab) == "Snip the oil drum from the bedspring" and page_length(tab) == long
+  tab.scroll_by(css(".trace"), 0.0, -2000.0)
+  wait(500ms)
+  expect page_length(tab) < long
+}

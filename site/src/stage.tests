@@ -1,6 +1,7 @@
 import test_tabs { BrowserTab, TestColor, css, wait }
 import ./picture/geometry { beam_y, snip_at }
-import ./playing { log, open_game, open_on_phone, play, remarks, scores }
+import ./picture/shapes { risky }
+import ./playing { heading, log, open_game, open_on_phone, play, remarks, scores, trace }
 import ./rules/heap { Side }
 
 with test_tabs
@@ -199,4 +200,52 @@ test "the arrow keys go on from where the focused piece is now, once it has fall
   wait(3200ms)
   tab.press("down")
   expect tab.is_focused("Lift the tandem")
+}
+
+test "an arrow key leaves the focus where it is while Alt, Ctrl or Meta is held" {
+  tab = open_game()
+  tab.press("down")
+  expect tab.is_focused("Lift the anchor")
+  for modifier in ["alt", "ctrl", "meta"] {
+    tab.press("{modifier}+down")
+    expect tab.is_focused("Lift the anchor")
+  }
+
+  tab.press("down")
+  expect not tab.is_focused("Lift the anchor")
+}
+
+test "the list of moves keeps the arrow keys while it has the focus" {
+  tab = open_game()
+  tab.press("down")
+  tab.focus(css(".log"))
+  for key in ["down", "up"] {
+    tab.press(key)
+    expect tab.is_focused(css(".log")) and heading(tab) == "Blue’s turn"
+  }
+}
+
+// Whether a line from the middle of a narrow piece to its right edge meets the very amber of a
+// prize.
+fn glows_amber(tab: BrowserTab, piece: Str) -> Bool {
+  for right in 0..64 {
+    color = color_near(tab, "Lift the {piece}", F64(right), 0.0)
+    if (color.r << 16 | color.g << 8 | color.b) == Int(risky) { return true }
+  }
+
+  false
+}
+
+test "of two equal prizes, the trace, the amber glow and the panel all pick the same one" {
+  set_time_limit(120s)
+  tab = open_game(heap: 12, limit: 150)
+  expect trace(tab, "Lift the racing bike").last() == "Red could then lift the safe for £45."
+  wait(300ms)
+  expect ["safe", "traffic cone", "penny-farthing"].map(piece => glows_amber(tab, piece))
+    == [true, true, false]
+  play(tab, "Lift the racing bike")
+  tab.hover("Lift the penny-farthing")
+  expect tab.texts(css(".totals strong")) == ["£45"] and tab.count(css(".totals.refused")) == 0
+  tab.hover(css("h1"))
+  expect remarks(tab)[0] == "Lifting the safe would bring in £45."
 }
