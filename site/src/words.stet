@@ -1,5 +1,5 @@
 // The page's sentences about a game.
-import ./rules/advice { best_lift, lightened_by, offers_a_prize, safe_waits, uncovered_by }
+import ./rules/advice { best_prize, lightened_by, safe_waits, uncovered_by }
 import ./rules/bout { Setup, Turn }
 import ./rules/game { Game, Move }
 import ./rules/heap { Heap, Side }
@@ -85,10 +85,9 @@ pub data Remark { text: Text, tone: Tone? = none }
 // How things stand for the player to move.
 pub fn survey(game: Game) -> List<Remark> {
   var remarks = List<Remark>()
-  if offers_a_prize(game) and best_lift(game) is some(:lift(id)) {
-    prize = pounds(game.gain(:lift(id)))
+  if best_prize(game) is some(prize) {
     remarks.push(Remark {
-      text: "Lifting {piece(game.heap, id)} would bring in {prize}.",
+      text: "Lifting {piece(game.heap, prize.id)} would bring in {pounds(prize.value)}.",
       tone: :good,
     })
   }
@@ -171,10 +170,9 @@ fn effects_of_snip(game: Game, hook: Hook) -> List<Text> {
 fn reply(setup: Setup, next: Game, is_a_wait: Bool = false) -> Remark {
   if next.is_over() { return Remark { text: "Ends the game." } }
   other = player(setup.rival, next.turn)
-  if offers_a_prize(next) and best_lift(next) is some(:lift(id)) {
-    prize = pounds(next.gain(:lift(id)))
+  if best_prize(next) is some(prize) {
     return Remark {
-      text: "{other} could then lift {piece(next.heap, id)} for {prize}.",
+      text: "{other} could then lift {piece(next.heap, prize.id)} for {pounds(prize.value)}.",
       tone: :risky,
     }
   }

@@ -1,5 +1,5 @@
 // Lights up what a move would bring with it, and any prize that it would leave.
-import ../rules/advice { best_lift, offers_a_prize, safe_waits }
+import ../rules/advice { best_prize, safe_waits }
 import ../rules/game { Game, Move }
 import ./scene { Chain, Scene }
 import ./shapes { Color, good, paper, refused, risky }
@@ -23,8 +23,8 @@ pub fn traced(take scene: Scene, game: Game, move: Move) -> Scene {
   }
 
   next = game.after(move)
-  if game.allows(move) and offers_a_prize(next) and best_lift(next) is some(:lift(id)) {
-    light_up(edit scene, next.heap.load(id), risky)
+  if game.allows(move) and best_prize(next) is some(prize) {
+    light_up(edit scene, next.heap.load(prize.id), risky)
   }
 
   for edit chain in scene.chains {

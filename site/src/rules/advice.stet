@@ -5,7 +5,7 @@ import ./scrap { prize_value }
 import ./tangle { Hook, has_no_repeats }
 
 // The most valuable lift that the player to move can make.
-pub fn best_lift(game: Game) -> Move? {
+fn best_lift(game: Game) -> Move? {
   claim every id: Int {
     if game.allows(:lift(id)) {
       result is some(best) and game.gain(best) >= game.gain(:lift(id))
@@ -17,12 +17,33 @@ pub fn best_lift(game: Game) -> Move? {
   game.lifts().max_by(lift => game.gain(lift))
 }
 
+// The piece to lift for a prize, and what its whole load is worth.
+pub data Prize { id: Int, value: Int }
+
+// The most valuable prize that the player to move can lift. The words and the amber glow both come
+// from this, so they agree even when two prizes are worth the same.
+pub fn best_prize(game: Game) -> Prize? {
+  claim every id: Int {
+    if game.allows(:lift(id)) and game.gain(:lift(id)) >= prize_value {
+      result is some(prize) and prize.value >= game.gain(:lift(id))
+    }
+  }
+
+  claim if result is some(prize) {
+    game.allows(:lift(prize.id)) and prize.value == game.gain(:lift(prize.id)) >= prize_value
+  }
+
+  some(:lift(id)) = best_lift(game) else return none
+  value = game.gain(:lift(id))
+  if value >= prize_value { Prize { id, value } } else { none }
+}
+
 pub fn offers_a_prize(game: Game) -> Bool {
   claim result == any id: Int {
     game.allows(:lift(id)) and game.gain(:lift(id)) >= prize_value
   }
 
-  best_lift(game) is some(best) and game.gain(best) >= prize_value
+  best_prize(game) is not none
 }
 
 // The snips that pass the turn and leave the other player no prize.

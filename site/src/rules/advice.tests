@@ -9,6 +9,13 @@ test "the best lift is judged by its whole load, and by what the crane can bear"
   expect best_lift(game_of([(:cup, 0)])) is none
 }
 
+test "the best prize is the most valuable, or the first of two that are equal" {
+  expect best_prize(game_of([(:bicycle, 0), (:racer, 4)])) == Prize { id: 1, value: 30 }
+  expect best_prize(game_of([(:cone, 0), (:safe, 2), (:penny_farthing, 4)], hooks: [(1, 0)]))
+    == Prize { id: 1, value: 45 }
+  expect best_prize(game_of([(:anchor, 0)])) is none
+}
+
 test "a snip that frees a prize isn't a safe wait" {
   game = game_of([(:safe, 0), (:anchor, 2), (:pram, 4), (:tyre, 6)], hooks: [(0, 1), (2, 3)])
   expect safe_waits(game) == [snip(2, 3)]
