@@ -11,7 +11,7 @@ pub view Ending() {
   live challenger = if @winner == :left { @setup.rival?.next_stronger() } else { none }
 
   <section class="ending" aria-label="Result">
-    <h2>{words.outcome(@setup, session.game)}</h2>
+    <h2>{words.outcome(@setup.rival, session.game)}</h2>
     <div class="pair">
       for side in Side.all { <Haul side={side}/> }
     </div>

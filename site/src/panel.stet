@@ -32,18 +32,18 @@ pub view Trace() {
       <p>"There’s no iron left in the canal."</p>
     } else if session.aim is some(move) {
       <p class="eyebrow {session.game.turn.name}">
-        {words.whose_turn(session.setup, session.game.turn)}
+        {words.whose_turn(session.setup.rival, session.game.turn)}
       </p>
       <h2>{words.order(session.game.heap, move)}</h2>
       if move is :lift(id) and session.game.heap.holds(id) { <Load id={id}/> }
-      <Remarks remarks={words.forecast(session.setup, session.game, move)}/>
+      <Remarks remarks={words.forecast(session.setup.rival, session.game, move)}/>
       if session.offered == move {
         <button id="confirm" class="primary" on.click={session.confirm(pressing.finish())}>
           if move is :lift(_) { "Lift it" } else { "Snip it" }
         </button>
       }
     } else {
-      <h2>{words.whose_turn(session.setup, session.game.turn)}</h2>
+      <h2>{words.whose_turn(session.setup.rival, session.game.turn)}</h2>
       if session.takes_input { <Guidance/> } else { <p class="muted">"Peering into the heap…"</p> }
     }
   </section>
@@ -115,7 +115,7 @@ pub view Log() {
     on.keydown={if event.key.starts_with("Arrow") { event.stop_propagation() }}
   >
     for at, turn in reverse session.turns key at {
-      <li class={turn.before.turn.name}>{words.report(session.setup, turn)}</li>
+      <li class={turn.before.turn.name}>{words.report(session.setup.rival, turn)}</li>
     }
   </ol>
 }
@@ -123,11 +123,11 @@ pub view Log() {
 // This tells a screen reader what the picture has just shown.
 pub view Announcements() {
   <p class="sr-only" role="status">
-    if session.turns.last() is some(turn) { "{words.report(session.setup, turn)} " }
+    if session.turns.last() is some(turn) { "{words.report(session.setup.rival, turn)} " }
     if session.game.is_over() {
-      {words.outcome(session.setup, session.game)}
+      {words.outcome(session.setup.rival, session.game)}
     } else {
-      {words.whose_turn(session.setup, session.game.turn)}
+      {words.whose_turn(session.setup.rival, session.game.turn)}
     }
   </p>
 }

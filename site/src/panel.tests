@@ -193,9 +193,9 @@ test "a turn begins with a trace of what's pointed at, just if that's still in t
     expect becomes_true(10s, () => log(tab).size == bout.turns.size)
     wait(100ms)
     (title, expected) = if staying.has(pointed) and hand.rests_on(tab, label) {
-      (label, words.forecast(setup, bout.game, pointed))
+      (label, words.forecast(rival, bout.game, pointed))
     } else {
-      (words.whose_turn(setup, bout.game.turn), words.survey(bout.game))
+      (words.whose_turn(rival, bout.game.turn), words.survey(bout.game))
     }
 
     expect heading(tab) == title and remarks(tab) == expected.map(remark => remark.text)

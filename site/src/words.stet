@@ -1,17 +1,19 @@
 // The page's sentences about a game.
 import ./rules/advice { best_prize, lightened_by, safe_waits, uncovered_by }
-import ./rules/bout { Setup, Turn }
+import ./rules/bout { Turn }
 import ./rules/game { Game, Move }
 import ./rules/heap { Heap, Side }
 import ./rules/rival { Rival }
 import ./rules/scrap { Limit, pounds }
 import ./rules/tangle { Hook }
 
-pub fn player(rival: Rival?, side: Side) -> Text {
-  if rival is some(opponent) {
-    return if side == :left { "You" } else { opponent.label }
-  }
+// Against a rival, the page speaks straight to the one person, who has the left bank. Here and
+// below, `rival` is none in a game between friends.
+fn is_you(rival: Rival?, side: Side) -> Bool { rival is not none and side == :left }
 
+pub fn player(rival: Rival?, side: Side) -> Text {
+  if is_you(rival, side) { return "You" }
+  if rival is some(opponent) { return opponent.label }
   if side == :left { "Blue" } else { "Red" }
 }
 
@@ -31,7 +33,7 @@ pub fn order(heap: Heap, move: Move) -> Text {
   }
 }
 
-pub fn report(setup: Setup, turn: Turn) -> Text {
+pub fn report(rival: Rival?, turn: Turn) -> Text {
   heap = turn.before.heap
   deed = match turn.move {
     :lift(id) => "lifted {pieces(heap, heap.load(id))} for {pounds(turn.before.gain(turn.move))}"
@@ -44,24 +46,36 @@ pub fn report(setup: Setup, turn: Turn) -> Text {
     some(:spent) | none => ""
   }
 
-  "{player(setup.rival, turn.before.turn)} {deed}{note}."
+  "{player(rival, turn.before.turn)} {deed}{note}."
 }
 
 pub fn whose(rival: Rival?, side: Side) -> Text {
-  if rival is not none and side == :left { "Your" } else { "{player(rival, side)}’s" }
+  if is_you(rival, side) { "Your" } else { "{player(rival, side)}’s" }
 }
 
-pub fn whose_turn(setup: Setup, side: Side) -> Text { "{whose(setup.rival, side)} turn" }
+pub fn whose_turn(rival: Rival?, side: Side) -> Text { "{whose(rival, side)} turn" }
 
-pub fn outcome(setup: Setup, game: Game) -> Text {
+pub fn outcome(rival: Rival?, game: Game) -> Text {
   winner = game.leader() else return "It’s a draw"
   margin = game.heap.haul(winner) - game.heap.haul(winner.other())
-  verb = if setup.rival is not none and winner == :left { "win" } else { "wins" }
-  "{player(setup.rival, winner)} {verb} by {pounds(margin)}"
+  verb = if is_you(rival, winner) { "win" } else { "wins" }
+  "{player(rival, winner)} {verb} by {pounds(margin)}"
 }
 
-// Why the crane won't lift a piece, if it won't.
-pub fn refusal(heap: Heap, id: Int, limit: Limit) -> Text? {
+// Why a move would be refused, if it would.
+pub fn refusal(game: Game, move: Move) -> Text? {
+  claim if move is :lift(id) { (result is none) == game.heap.can_lift(id, game.limit) }
+  claim if game.is_in_canal(move) and not game.is_over() { (result is none) == game.allows(move) }
+
+  match move {
+    :lift(id) => refusal_of_lift(game.heap, id, game.limit)
+    :snip(_) if game.is_bound_to_lift() =>
+      "You can’t snip: you have none left, and there’s a lift to make."
+    :snip(_) => none
+  }
+}
+
+fn refusal_of_lift(heap: Heap, id: Int, limit: Limit) -> Text? {
   claim (result is none) == heap.can_lift(id, limit)
 
   match try heap.obstacle(id, limit) {
@@ -111,31 +125,19 @@ pub fn survey(game: Game) -> List<Remark> {
 }
 
 // What would come of a move.
-pub fn forecast(setup: Setup, game: Game, move: Move) -> List<Remark> {
-  if move is :lift(id) and refusal(game.heap, id, game.limit) is some(text) {
-    return [Remark { text, tone: :refused }]
-  }
-
-  if move is :snip(_) and game.is_bound_to_lift() {
-    return [
-      Remark {
-        text: "You can’t snip: you have none left, and there’s a lift to make.",
-        tone: :refused,
-      },
-    ]
-  }
-
+pub fn forecast(rival: Rival?, game: Game, move: Move) -> List<Remark> {
+  if refusal(game, move) is some(text) { return [Remark { text, tone: :refused }] }
   next = game.after(move)
   effects = match move {
     :lift(_) => effects_of_lift(game, move)
     :snip(hook) => effects_of_snip(game, hook)
   }
 
-  (effects + effects_on_snips(setup, game, move, next)).map(text => Remark { text })
-    + [reply(setup, next, is_a_wait: move is :snip(_))]
+  (effects + effects_on_snips(rival, game, move, next)).map(text => Remark { text })
+    + [reply(rival, next, is_a_wait: move is :snip(_))]
 }
 
-fn effects_on_snips(setup: Setup, game: Game, move: Move, next: Game) -> List<Text> {
+fn effects_on_snips(rival: Rival?, game: Game, move: Move, next: Game) -> List<Text> {
   var effects = List<Text>()
   if game.toll(move) is some(toll) and next.stock(game.turn) is some(stock) {
     effects.push(match toll {
@@ -146,7 +148,7 @@ fn effects_on_snips(setup: Setup, game: Game, move: Move, next: Game) -> List<Te
   }
 
   if next.is_bound_to_lift() {
-    effects.push("{player(setup.rival, next.turn)} would be out of snips, and would have to lift.")
+    effects.push("{player(rival, next.turn)} would be out of snips, and would have to lift.")
   }
 
   effects
@@ -167,9 +169,9 @@ fn effects_of_snip(game: Game, hook: Hook) -> List<Text> {
   effects
 }
 
-fn reply(setup: Setup, next: Game, is_a_wait: Bool = false) -> Remark {
+fn reply(rival: Rival?, next: Game, is_a_wait: Bool = false) -> Remark {
   if next.is_over() { return Remark { text: "Ends the game." } }
-  other = player(setup.rival, next.turn)
+  other = player(rival, next.turn)
   if best_prize(next) is some(prize) {
     return Remark {
       text: "{other} could then lift {piece(next.heap, prize.id)} for {pounds(prize.value)}.",

@@ -1,24 +1,32 @@
 import ./rules/dealing { HeapNumber, deal }
 import ./rules/ration { Rations }
-import ./rules/samples { Jumble, game_of, heap_of, rationed, snip, with_snips }
+import ./rules/samples { Jumble, game_of, rationed, snip, with_snips }
 import ./rules/scrap { Kind }
 
-const against_mags = Setup { heap_number: 1, rival: :mags, starter: :left }
-const two_people = Setup { heap_number: 1, rival: none, starter: :left }
+const against_mags: Rival? = :mags
+const two_people: Rival? = none
 
-test "each refusal gives its reason" {
-  heap = heap_of(
+test "each refusal of a lift gives its reason" {
+  game = game_of(
     [(:cup, 0), (:bell, 2), (:safe, 4), (:pram, 3), (:anchor, 5), (:bathtub, 8)],
     hooks: [(2, 0), (3, 0), (5, 4)],
   )
-  expect refusal(heap, 0, 100)
+  expect refusal(game, :lift(0))
     == "It isn’t iron, so it only comes up on a hook. It hangs from the safe and the pram."
-  expect refusal(heap, 1, 100) == "It isn’t iron and hangs from nothing, so it stays in the mud."
-  expect refusal(heap, 2, 100) == "It’s buried under the pram and the anchor."
-  expect refusal(heap, 3, 100) is none
-  expect refusal(heap, 5, 100) == "That’s 20 kg more than the crane can bear."
-  expect refusal(heap, 5, 80) == "That’s 40 kg more than the crane can bear."
-  expect refusal(heap, 5, 120) is none
+  expect refusal(game, :lift(1)) == "It isn’t iron and hangs from nothing, so it stays in the mud."
+  expect refusal(game, :lift(2)) == "It’s buried under the pram and the anchor."
+  expect refusal(game, :lift(3)) is none
+  expect refusal(game, :lift(5)) == "That’s 20 kg more than the crane can bear."
+  expect refusal(Game { ..game, limit: 80 }, :lift(5))
+    == "That’s 40 kg more than the crane can bear."
+  expect refusal(Game { ..game, limit: 120 }, :lift(5)) is none
+}
+
+test "a snip is refused to a player who has none left and could lift" {
+  game = game_of([(:cup, 0), (:pram, 2)], hooks: [(1, 0)])
+  expect refusal(with_snips(game, 0, 1), snip(1, 0))
+    == "You can’t snip: you have none left, and there’s a lift to make."
+  expect refusal(with_snips(game, 1, 0), snip(1, 0)) is none
 }
 
 test "a forecast warns of the prize that a move would leave" {
