@@ -1,6 +1,7 @@
 // Clanks and snips, which are made on the spot from a few tones.
 import browser
 import storage
+import ./picture/timing { time_between }
 import ./rules/scrap { prize_value }
 import ./session
 
@@ -30,19 +31,21 @@ task accompany {
   show = session.show else return
   length = session.time_for(show)
   if show.move is :snip(_) {
-    await sleep(length / 3)
+    await sleep(time_between(0.0, timing.snaps, length))
     clank(1500.0, 0.12)
   } else if show.is_refusal() {
-    await sleep(length / 3)
+    await sleep(time_between(0.0, timing.groans, length))
     clank(190.0, 0.2)
     Speaker.play(:sawtooth, 75.0, 48.0, 0.6, 0.08)
   } else {
-    await sleep(length / 5)
+    await sleep(time_between(0.0, timing.grips, length))
     clank(190.0, 0.3)
     Speaker.play(:triangle, 70.0, 130.0, 1.3, 0.1)
-    await sleep(length * 13 / 20)
+    await sleep(time_between(timing.grips, timing.thuds, length))
     clank(120.0, 0.5)
-    if show.game.gain(show.move) >= prize_value { await ring_bell(length / 24) }
+    if show.game.gain(show.move) >= prize_value {
+      await ring_bell(time_between(0.0, timing.bell_gap, length))
+    }
   }
 }
 

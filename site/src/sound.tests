@@ -1,4 +1,4 @@
-import test_tabs { BrowserTab }
+import test_tabs { BrowserTab, wait }
 import ./playing { open_game, play, scores }
 
 with test_tabs
@@ -50,4 +50,17 @@ test "every kind of move makes all of its sound, unless the page is muted" with 
   tab.set_reduced_motion(is_motion_reduced)
   if is_silenced { tab.click("Mute") }
   expect tones_heard(tab) == if is_silenced { [0, 0, 0, 0] } else { [5, 4, 13, 9] }
+}
+
+test "a lift clanks as the magnet grips, and thuds as the load lands" with Speaker = Ear {} {
+  tab = open_game()
+  tab.click("Lift the anchor")
+  var now = 0.0
+  for (moment, before, after) in [(timing.grips, 0, 5), (timing.thuds, 5, 9)] {
+    wait(time_between(now, moment - 0.005, timing.lift_length))
+    expect Speaker.play.calls.size == before
+    wait(time_between(0.0, 0.01, timing.lift_length))
+    expect Speaker.play.calls.size == after
+    now = moment + 0.005
+  }
 }

@@ -6,6 +6,7 @@ import ./geometry { point, skip_at }
 import ./pen { Pen, fill, line, placed, text_width, write }
 import ./scene { Flourish }
 import ./shapes { good, ink, plate, refused, repeated, risky }
+import ./timing
 
 pub fn paint_flourish(pen: Pen, flourish: Flourish) {
   match flourish {
@@ -20,7 +21,7 @@ pub fn paint_flourish(pen: Pen, flourish: Flourish) {
 }
 
 fn paint_cutters(pen: Pen, progress: F64) {
-  gape = 0.06 + 0.4 * max(1.0 - progress / 0.35, 0.0)
+  gape = 0.06 + 0.4 * max(1.0 - progress / timing.cuts, 0.0)
   pen.global_alpha = min(4.0 * (1.0 - progress), 1.0)
   for side in [-1.0, 1.0] {
     placed(pen, point(14.0, -14.0), angle: 0.8 + side * gape, () => {
@@ -30,8 +31,8 @@ fn paint_cutters(pen: Pen, progress: F64) {
     })
   }
 
-  if progress > 0.35 {
-    reach = 110.0 * (progress - 0.3)
+  if progress > timing.cuts {
+    reach = 110.0 * (progress - timing.cuts + 0.05)
     line(pen, risky, 3.0, repeated(9, n => {
       way = point((n * tau / 9.0).cos(), (n * tau / 9.0).sin())
       "M{way.x * reach} {way.y * reach} l{way.x * 12.0} {way.y * 12.0} "

@@ -7,6 +7,7 @@ import ./geometry { Point, blend, parked_y, point, skip_at }
 import ./layout { Pose }
 import ./scene { Scene, still }
 import ./shapes { refused }
+import ./timing
 import ./tracing { traced }
 
 // `first` and `last` are the scenes before and after the move.
@@ -21,7 +22,11 @@ pub fn Show.new(game: Game, move: Move) -> Show {
 pub fn Show.is_refusal(self) -> Bool { not @game.allows(@move) }
 
 pub fn Show.length(self) -> Duration {
-  if @move is :snip(_) { 700ms } else if @is_refusal() { 1200ms } else { 2600ms }
+  match @move {
+    :snip(_) => timing.snip_length
+    :lift(_) if @is_refusal() => timing.strain_length
+    :lift(_) => timing.lift_length
+  }
 }
 
 // `crane_x` is where the crane would be standing if it had no load to carry.
@@ -31,12 +36,6 @@ pub fn Show.frame(self, progress: F64, crane_x: F64) -> Scene {
     :lift(id) if @is_refusal() => @straining(id, progress, crane_x)
     :lift(id) => @lifting(id, progress, crane_x)
   }
-}
-
-// Rises smoothly from 0 to 1 between two moments.
-fn during(progress: F64, start: F64, end: F64) -> F64 {
-  share = ((progress - start) / (end - start)).clamp(0.0, 1.0)
-  share * share * (3.0 - 2.0 * share)
 }
 
 // The heap partway from how it lay to how it will lie. Chains that won't be there are left alone.
@@ -58,7 +57,7 @@ fn Show.settling(self, share: F64) -> Scene {
 }
 
 fn Show.snipping(self, hook: Hook, progress: F64) -> Scene {
-  parting = during(progress, 0.35, 1.0)
+  parting = timing.parting.smooth(progress)
   var scene = @settling(parting)
   for at, chain in @first.chains {
     if chain.hook != hook { continue }
@@ -73,50 +72,53 @@ fn Show.snipping(self, hook: Hook, progress: F64) -> Scene {
   scene
 }
 
-// How far a piece's middle is below the magnet that holds it.
+// How far a piece's middle is below the magnet that holds it, if it's drawn at a scale of 1.
 const grip = 38.0
 
+fn magnet_holding(pose: Pose) -> Point { pose.at - point(0.0, grip * pose.scale) }
+
 fn Show.straining(self, id: Int, progress: F64, crane_x: F64) -> Scene {
-  tug = during(progress, 0.3, 0.4) - during(progress, 0.68, 0.72)
+  tug = timing.tugging.smooth(progress) - timing.slackening.smooth(progress)
   shudder = point(2.0 * (progress * 130.0).sin(), -7.0) * tug
   var scene = copy @first
   for piece in @game.heap.load(id) { scene.sprites[piece].pose.at += shudder }
-  reach = during(progress, 0.0, 0.3) - during(progress, 0.7, 1.0)
-  hold = scene.sprites[id].pose.at - point(0.0, grip * 1.1)
+  reach = timing.reaching.smooth(progress) - timing.giving_up.smooth(progress)
+  hold = magnet_holding(scene.sprites[id].pose)
   scene.with_magnet(point(crane_x, parked_y).toward(hold, reach))
 }
 
 // The magnet goes down, comes up with the load, crosses to the skip, lets go and comes back.
 fn Show.magnet_at(self, id: Int, progress: F64, crane_x: F64) -> Point {
-  reach = during(progress, 0.0, 0.18) - during(progress, 0.22, 0.5)
-  crossing = during(progress, 0.46, 0.72) - during(progress, 0.82, 1.0)
+  reach = timing.descent.smooth(progress) - timing.hoist.smooth(progress)
+  crossing = timing.crossing.smooth(progress) - timing.way_back.smooth(progress)
   overhead = point(blend(crane_x, skip_at(@game.turn).x, crossing), parked_y - 14.0 * crossing)
-  overhead.toward(@first.sprites[id].pose.at - point(0.0, grip * 1.1), reach)
+  overhead.toward(magnet_holding(@first.sprites[id].pose), reach)
 }
 
 fn Show.lifting(self, id: Int, progress: F64, crane_x: F64) -> Scene {
   load = @game.heap.load(id)
-  drop = ((progress - 0.76) / 0.1).clamp(0.0, 1.0).powi(2)
-  var scene = @settling(during(progress, 0.34, 0.56)).with_magnet(@magnet_at(id, progress, crane_x))
+  drop = timing.fall.steady(progress).powi(2)
+  magnet = @magnet_at(id, progress, crane_x)
+  var scene = @settling(timing.settling.smooth(progress)).with_magnet(magnet)
   for at, place in hanging_places(@game.heap, load) {
     piece = load[at]
-    carried = @carried(id, piece, place, min(progress, 0.76), crane_x)
+    carried = @carried(id, piece, place, min(progress, timing.lets_go), crane_x)
     scene.sprites[piece].pose = carried.toward(@last.sprites[piece].pose, drop)
-    scene.sprites[piece].shade *= 1.0 - during(progress, 0.1, 0.25)
-    scene.sprites[piece].has_tag = progress < 0.24
+    scene.sprites[piece].shade *= 1.0 - timing.brightening.smooth(progress)
+    scene.sprites[piece].has_tag = progress < timing.tags_go
   }
 
   for edit chain in scene.chains {
     if not load.has(chain.hook.to) { continue }
     is_carried = load.has(chain.hook.from)
-    chain.has_ring = progress < 0.22
-    chain.opacity = 1.0 - if is_carried { drop } else { during(progress, 0.22, 0.3) }
-    chain.bow = chain.bow * (1.0 - during(progress, 0.2, 0.3))
+    chain.has_ring = progress < timing.rises
+    chain.opacity = 1.0 - if is_carried { drop } else { timing.slipping_off.smooth(progress) }
+    chain.bow = chain.bow * (1.0 - timing.tightening.smooth(progress))
   }
 
-  if 0.18 < progress < 0.76 { scene.crane.reading = @game.heap.weight(load) }
-  if progress > 0.8 {
-    scene.flourish = :takings(@game.turn, @game.gain(@move), (progress - 0.8) / 0.2)
+  if timing.touches < progress < timing.lets_go { scene.crane.reading = @game.heap.weight(load) }
+  if progress > timing.takings.start {
+    scene.flourish = :takings(@game.turn, @game.gain(@move), timing.takings.steady(progress))
   }
 
   scene
@@ -143,13 +145,13 @@ fn hanging_places(heap: Heap, load: [Int]) -> List<Place> {
 // The lower a piece hangs, the later it follows the magnet, and so the load trails and swings.
 fn Show.carried(self, held: Int, piece: Int, place: Place, progress: F64, crane_x: F64) -> Pose {
   lying = @first.sprites[piece].pose
-  if progress < 0.2 { return lying }
+  if progress < timing.grips { return lying }
   depth = F64(place.depth)
-  hoisted = during(progress, 0.22, 0.5)
+  hoisted = timing.hoist.smooth(progress)
   scale = blend(lying.scale, 0.72, hoisted)
   swing = (progress * 7.0 * pi - depth).sin() * hoisted
   magnet = @magnet_at(held, progress - 0.012 * depth, crane_x)
   at = magnet + place.offset + point(7.0 * depth * swing, grip * scale)
   hanging = Pose { at, angle: blend(lying.angle, (0.05 + 0.16 * depth) * swing, hoisted), scale }
-  lying.toward(hanging, if place.depth == 0 { 1.0 } else { during(progress, 0.23, 0.42) })
+  lying.toward(hanging, if place.depth == 0 { 1.0 } else { timing.gathering.smooth(progress) })
 }
