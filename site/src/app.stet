@@ -21,23 +21,25 @@ type Sheet = new_game | help
 var open_sheet: Sheet? = none
 var listener = shortcuts.Listener()
 
-fn press(event: KeyEvent) {
+fn handle_key(event: KeyEvent) {
   sound.wake()
   pressing.key_down(event)
   match @listener.press(event, commands.all) {
     // Only the arrows repeat. A held U would take back the whole game.
-    some(_) if event.repeat => {}
-    some(:safe_waits) => session.toggle_safe_waits()
-    some(:hint) => session.hint()
-    some(:put_down) => session.put_down()
-    some(:undo) => session.undo()
-    some(:new_game) => @open_sheet = :new_game
-    some(:mute) => sound.toggle()
-    some(:help) => @open_sheet = :help
-    // A hint's button takes the focus with it when it goes, and comes back without it.
-    none if event.key == "Enter" and event.target_is_self and not event.repeat =>
-      session.confirm(pressing.finish())
+    some(shortcut) => if not event.repeat { run(shortcut) }
     none => stage.steer(event)
+  }
+}
+
+fn run(shortcut: commands.Action) {
+  match shortcut {
+    :safe_waits => session.toggle_safe_waits()
+    :hint => session.hint()
+    :put_down => session.put_down()
+    :undo => session.undo()
+    :new_game => @open_sheet = :new_game
+    :mute => sound.toggle()
+    :help => @open_sheet = :help
   }
 }
 
@@ -45,7 +47,7 @@ view Page() {
   <div
     class="page dark"
     style.min-height="calc(100dvh + {scrolling.depth}px)"
-    on.keydown={press(event)}
+    on.keydown={handle_key(event)}
     on.pointerdown={pressing.pointer_down(event)}
     on.pointerup={sound.wake()}
   >

@@ -38,7 +38,7 @@ pub view Trace() {
       if move is :lift(id) and session.game.heap.holds(id) { <Load id={id}/> }
       <Remarks remarks={words.forecast(session.setup.rival, session.game, move)}/>
       if session.offered == move {
-        <button id="confirm" class="primary" on.click={session.confirm(pressing.finish())}>
+        <button id="confirm" class="primary" on.click={pressing.click(:offer)}>
           if move is :lift(_) { "Lift it" } else { "Snip it" }
         </button>
       }
@@ -96,7 +96,7 @@ pub view Aids() {
     <button
       disabled={not session.takes_input}
       aria-busy={session.hint.running}
-      on.click={session.hint(is_tapped: pressing.finish().is_tap)}
+      on.click={pressing.click(:hint)}
     >
       <Icon name={icons.lightbulb}/>"Hint"
     </button>

@@ -1,7 +1,6 @@
 // The bout that's being played, the move that's being acted out, and the one that's being traced.
 import browser
 import ./picture/motion { Show }
-import ./pressing { Press }
 import ./rules/bout { Bout, Setup, Turn }
 import ./rules/game { Move }
 import ./rules/rival { Rival, Thought }
@@ -13,8 +12,9 @@ pub var bout = saving.load()
 pub var show: Show? = none
 pub var progress = 0.0
 
-// The move that's under the pointer or has the focus.
-var hovered: Move? = none
+// The move that a person last pointed at: with the mouse, with the focus, by a click that didn't
+// make it, or by a tap before their turn.
+var pointed_at: Move? = none
 
 // The move that a tap or a hint has picked out, which waits to be confirmed.
 pub var picked: Move? = none
@@ -41,11 +41,19 @@ live is_awaiting_move = @move_in_hand is none and not @game.is_over()
 live rival_to_move = if @is_awaiting_move { @setup.rival_on(@game.turn) } else { none }
 pub live takes_input = @is_awaiting_move and @rival_to_move is none
 
-// A move can take away what's hovered, and a button that's removed never hears that it's been left.
-live pointed_at = if @hovered is some(move) and @game.is_in_canal(move) { @hovered } else { none }
+// A move can take away what's pointed at, and a removed button never hears that it's been left.
+live still_pointed_at = if @pointed_at is some(move) and @game.is_in_canal(move) {
+  @pointed_at
+} else {
+  none
+}
 
 // The move that's being traced.
-pub live aim = if @takes_input { @pointed_at else @picked } else { @move_in_hand else @announced }
+pub live aim = if @takes_input {
+  @still_pointed_at else @picked
+} else {
+  @move_in_hand else @announced
+}
 
 // The move that the panel has a button for.
 pub live offered = if @picked is some(move) and @aim == move and @game.allows(move) {
@@ -67,11 +75,19 @@ tested claim if @announced is some(move) { @rival_to_move is not none and @game.
 
 pub fn toggle_safe_waits() { @marks_safe_waits = not @marks_safe_waits }
 
-pub fn hover(move: Move) { @hovered = move }
+pub fn point_at(move: Move) { @pointed_at = move }
 
-pub fn unhover(move: Move) {
-  if @hovered == move { @hovered = none }
+pub fn point_away_from(move: Move) {
+  if @pointed_at == move { @pointed_at = none }
 }
+
+// What's picked out takes over the trace, until something else is pointed at.
+pub fn pick(move: Move?) {
+  @pointed_at = none
+  @picked = move
+}
+
+pub fn put_down() { pick(none) }
 
 pub fn start(next: Setup) {
   drop_everything()
@@ -90,7 +106,7 @@ pub fn undo() {
 fn drop_everything() {
   act_out.stop()
   @show = none
-  @hovered = none
+  @pointed_at = none
   drop_plans()
 }
 
@@ -101,42 +117,13 @@ fn drop_plans() {
   @announced = none
 }
 
-// This is a person's move, which may be refused. The mouse and the focus can be on different
-// things, so a press only traces its move unless that was traced when it began, and still is.
-pub fn attempt(move: Move, press: Press) {
-  if not @takes_input { return }
-  if @aim != move {
-    hover(move)
-    return
-  }
-
-  if press.traced != move { return }
+// This is a person's move, which may be refused. pressing.stet decides when a press makes one.
+pub fn try_move(move: Move) {
   if @game.allows(move) {
     make(move)
   } else if move is :lift(id) and @game.heap.obstacle(id, @game.limit) == :too_heavy {
     act_out(Show(@game, move))
   }
-}
-
-// A finger can't hover, so its first tap traces a move and its second makes it. A tap that comes
-// before a person's turn only points.
-pub fn tap(move: Move, press: Press) {
-  if not @takes_input {
-    hover(move)
-    return
-  }
-
-  @hovered = none
-  if @picked == move { attempt(move, press) } else { @picked = move }
-}
-
-pub fn confirm(press: Press) {
-  if @offered is some(move) { attempt(move, press) }
-}
-
-pub fn put_down() {
-  @hovered = none
-  @picked = none
 }
 
 fn make(move: Move) {
@@ -161,23 +148,19 @@ task take_rivals_turn {
 }
 
 // A hint is what the strongest rival would play.
-pub action hint(is_tapped: Bool = false) {
+pub action hint(may_scroll: Bool = true) {
   skip if running
 
   claim before Thought.new(_, rival) { rival.is_strongest() }
 
   if not @takes_input { return }
-  @picked = await think(:keeper)
-  @hovered = none
+  pick(await think(:keeper))
 
-  // Enter should now make the move that's traced, and not the one that had the focus. A tap mustn't
-  // scroll the page to that button, since the picture would move.
+  // Enter should now make the move that's traced, and not the one that had the focus. The panel has
+  // no button for it if the mouse has already moved on to something else.
   await next_draw()
-  if is_tapped {
-    document.element("button#confirm").focus(prevent_scroll: true)
-  } else {
-    Window.focus("confirm")
-  }
+  button = document.get_element_by_id("confirm")?.as<HTMLElement>() else return
+  button.focus(prevent_scroll: not may_scroll)
 }
 
 fn think(rival: Rival) -> Move? {

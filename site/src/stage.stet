@@ -160,9 +160,9 @@ pub view Stage() {
 
 // A clear button over each piece and ring makes the canvas work with keys and screen readers too.
 view TargetButton(target: Target) {
-  // Stet drops a quick second tap if a scroll has brought another button under it. While another
-  // move is picked, a tap here can only trace, so it's safe to let through.
-  live only_traces = pressing.is_tapping and session.picked is some(other) and other != target.move
+  // Stet drops a quick second tap if a scroll has brought another button under it. One that would
+  // only trace is safe to let through.
+  live only_traces = pressing.would_only_trace(target.move)
 
   <button
     id={target.id}
@@ -176,20 +176,13 @@ view TargetButton(target: Target) {
     style.top="{100.0 * target.middle.y / height}%"
     style.width="{100.0 * target.size.x / width}%"
     style.height="{100.0 * target.size.y / height}%"
-    on.pointermove={if not event.touch { session.hover(target.move) }}
-    on.pointerleave={session.unhover(target.move)}
+    on.pointermove={if not event.touch { session.point_at(target.move) }}
+    on.pointerleave={session.point_away_from(target.move)}
     on.focus={
       @last_focused = target
-      session.hover(target.move)
+      session.point_at(target.move)
     }
-    on.blur={session.unhover(target.move)}
-    on.click={
-      press = pressing.finish()
-      if press.is_tap {
-        session.tap(target.move, press)
-      } else {
-        session.attempt(target.move, press)
-      }
-    }
+    on.blur={session.point_away_from(target.move)}
+    on.click={pressing.click(:target(target.move))}
   ></button>
 }
