@@ -13,6 +13,7 @@ import ./scrolling
 import ./session
 import ./sound { Speaker, WebAudio }
 import ./stage { Stage }
+import ./stage/steering
 
 with Speaker = WebAudio {}
 
@@ -27,7 +28,7 @@ fn handle_key(event: KeyEvent) {
   match @listener.press(event, commands.all) {
     // Only the arrows repeat. A held U would take back the whole game.
     some(shortcut) => if not event.repeat { run(shortcut) }
-    none => stage.steer(event)
+    none => steering.steer(event)
   }
 }
 

@@ -2,14 +2,14 @@
 // picture. So the page is kept long enough to stay where it has been scrolled to.
 import browser
 import ./session
-import ./stage
+import ./stage/sizing
 
 // How far the page has to reach below the first screenful, in pixels.
 pub var depth = 0.0
 
 task follow_scroll {
   // With a new heap, or a picture of a new size, the page goes back to its own length.
-  restart on session.bouts_started, stage.shown_width
+  restart on session.bouts_started, sizing.width
 
   @depth = 0.0
   await next_draw()

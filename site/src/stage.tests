@@ -1,5 +1,5 @@
 import test_tabs { BrowserTab, TestColor, css, wait }
-import ./picture/geometry { beam_y, snip_at }
+import ./picture/geometry { beam_y, point, snip_at, width }
 import ./picture/shapes { risky }
 import ./playing { heading, log, open_game, open_on_phone, play, remarks, scores, trace }
 import ./rules/heap { Side }
