@@ -4,7 +4,8 @@ import ./rules/bout { Bout, Setup }
 import ./rules/dealing { deal }
 import ./rules/game { Game }
 import ./rules/ration { Rations }
-import ./rules/rival { Rival, Thought }
+import ./rules/rival { Rival }
+import ./rules/samples { choose }
 import ./rules/scrap { Limit }
 
 with test_tabs
@@ -61,9 +62,8 @@ test "a player who loses is offered the next heap, but no stronger rival" {
   var game = Game { heap: deal(1), turn: :left, limit: 100 }
   while game.moves().first() is some(move) {
     play(tab, words.order(game.heap, move))
-    var thought = Thought(game.after(move), :nipper)
-    while not thought.is_done() { thought.try_next() }
-    game = if thought.best is some(reply) { thought.game.after(reply) } else { thought.game }
+    game = game.after(move)
+    if choose(game, :nipper) is some(reply) { game = game.after(reply) }
   }
 
   expect tab.texts(css(".ending h2"))

@@ -6,7 +6,8 @@ import ./playing { heading, log, open_game, open_on_phone, remarks }
 import ./rules/bout { Bout, Setup }
 import ./rules/dealing { last_heap }
 import ./rules/game { Game, Move }
-import ./rules/rival { Rival, Thought }
+import ./rules/rival { Rival }
+import ./rules/samples { choose }
 
 with test_tabs
 
@@ -152,12 +153,6 @@ fn draw(edit rng: Rng, favored: [Move], all: [Move]) -> Move {
     else panic("there's nothing to pick")
 }
 
-fn reply_of(rival: Rival, game: Game) -> Move? {
-  var thought = Thought(game, rival)
-  while not thought.is_done() { thought.try_next() }
-  thought.best
-}
-
 test "a turn begins with a trace of what's pointed at, just if that's still in the canal" {
   set_time_limit(120s)
   (hand, rival) = (each(Hand.mouse, Hand.keys, Hand.finger), each(none, some(Rival.nipper)))
@@ -177,7 +172,7 @@ test "a turn begins with a trace of what's pointed at, just if that's still in t
     expect bout.play(move)
 
     // The hand points during the player's own move, as the rival traces its reply, or during that.
-    if rival is some(opponent) and reply_of(opponent, bout.game) is some(reply) {
+    if rival is some(opponent) and choose(bout.game, opponent) is some(reply) {
       order = words.order(bout.game.heap, reply)
       if round % 3 > 0 { shown = bout.game }
       if round % 3 == 1 { expect becomes_true(10s, () => heading(tab) == order) }

@@ -1,6 +1,6 @@
 import ./rules/dealing { HeapNumber, deal }
 import ./rules/ration { Rations }
-import ./rules/samples { Jumble, game_of, rationed, snip, with_snips }
+import ./rules/samples { Jumble, game_of, positions, rationed, snip, with_snips }
 import ./rules/scrap { Kind }
 
 const against_mags: Rival? = :mags
@@ -143,15 +143,11 @@ fn hindsight(game: Game, move: Move) -> List<Text> {
   lines + [if next.is_over() { "Ends the game." } else { ending }]
 }
 
-fn expect_true_forecasts(take game: Game, picks: [u8]) {
-  for pick in picks {
-    moves = game.moves()
-    if moves.is_empty() { return }
-    for move in moves {
+fn expect_true_forecasts(opening: Game, picks: [u8]) {
+  for game in positions(opening, picks, :any_move) {
+    for move in game.moves() {
       expect forecast(two_people, game, move).map(remark => remark.text) == hindsight(game, move)
     }
-
-    expect game.play(moves[Int(pick) % moves.size])
   }
 }
 

@@ -1,18 +1,15 @@
 import ../rules/dealing { HeapNumber, deal }
 import ../rules/game { Game }
+import ../rules/samples { positions }
 import ./layout { poses }
 
 test "no ring covers another, however the heap settles" (number: HeapNumber, picks: [u8; 8]) {
-  var game = Game { heap: deal(number), turn: :left, limit: 100 }
-  for pick in picks {
+  for game in positions(Game { heap: deal(number), turn: :left, limit: 100 }, picks, :lifts_first) {
     placed = poses(game.heap)
     rings = bows(game.heap, placed).map((hook, bow) => curve(hook, placed, bow).ring)
     for at, ring in rings {
       expect rings[..at].all(other => other.distance_to(ring) >= 2.0 * ring_radius)
     }
-
-    moves = if game.lifts().is_empty() { game.moves() } else { game.lifts() }
-    if not moves.is_empty() { expect game.play(moves[Int(pick) % moves.size]) }
   }
 }
 

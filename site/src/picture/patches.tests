@@ -1,5 +1,6 @@
 import ../rules/dealing { HeapNumber, deal }
 import ../rules/game { Game }
+import ../rules/samples { positions }
 import ./targets { targets }
 
 test "a lone ring has the whole picture, and two have a side each" {
@@ -25,8 +26,9 @@ test "all through a game, a ring's patch has the points nearest to it, and room 
   number: HeapNumber,
   steps: [(u8, i8, i8); 12],
 ) {
-  var game = Game { heap: deal(number), turn: :left, limit: 100 }
-  for (pick, right, down) in steps {
+  opening = Game { heap: deal(number), turn: :left, limit: 100 }
+  for turn, game in positions(opening, steps.map(step => step.0), :mostly_lifts) {
+    (_, right, down) = steps[turn]
     middles = targets(game.heap).filter(it => it.move is :snip(_)).map(it => it.middle)
     for middle in middles {
       corners = patch(middle, middles)
@@ -36,9 +38,5 @@ test "all through a game, a ring's patch has the points nearest to it, and room 
       if lead.abs() > 0.001 { expect encloses(corners, at) == (lead > 0.0) }
       expect middles.count(it => it.distance_to(middle) < 2.0 * elbow_room) == 1
     }
-
-    moves = if pick % 3 == 0 or game.lifts().is_empty() { game.moves() } else { game.lifts() }
-    expect game.play(moves[Int(pick) % moves.size])
-    if game.is_over() { break }
   }
 }

@@ -1,5 +1,6 @@
 import ../rules/dealing { HeapNumber, deal }
 import ../rules/game { Game }
+import ../rules/samples { positions }
 import ../rules/scrap { Limit }
 
 const arrows = [point(1.0, 0.0), point(-1.0, 0.0), point(0.0, 1.0), point(0.0, -1.0)]
@@ -29,12 +30,9 @@ test "the arrow keys can get to every piece and ring, all through a game" (
   limit: Limit,
   picks: [u8; 12],
 ) {
-  var game = Game { heap: deal(number), turn: :left, limit }
-  for pick in picks {
+  opening = Game { heap: deal(number), turn: :left, limit }
+  for turn, game in positions(opening, picks, :mostly_lifts) {
     all = targets(game.heap)
-    expect count_within_reach(all, all[Int(pick) % all.size]) == all.size
-    moves = if pick % 3 == 0 or game.lifts().is_empty() { game.moves() } else { game.lifts() }
-    expect game.play(moves[Int(pick) % moves.size])
-    if game.is_over() { break }
+    expect count_within_reach(all, all[Int(picks[turn]) % all.size]) == all.size
   }
 }

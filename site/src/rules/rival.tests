@@ -3,14 +3,8 @@ import sha256
 import ./dealing { deal }
 import ./heap { Side }
 import ./ration { Rations, usual_rations }
-import ./samples { Jumble, game_of, rationed, snip, with_snips }
+import ./samples { Jumble, choose, game_of, rationed, snip, with_snips }
 import ./scrap { Kind }
-
-fn choose(game: Game, rival: Rival) -> Move? {
-  var thought = Thought(game, rival)
-  while not thought.is_done() { thought.try_next() }
-  thought.best
-}
 
 test "every rival takes less rather than uncover a prize" (rival: Rival) {
   game = game_of([(:safe, 0), (:anchor, 0), (:oil_drum, 4)])

@@ -1,7 +1,9 @@
-// Small heaps for the tests, whose answers can be worked out by hand.
+// What the tests of games share: small heaps whose answers can be worked out by hand, and ways to
+// play a game on.
 import ./game { Game, Move }
 import ./heap { Heap, Piece }
 import ./ration { Ration, Rations, Stock, Stocks }
+import ./rival { Rival, Thought }
 import ./scrap { Kind, Limit }
 import ./tangle { Hook }
 
@@ -43,4 +45,33 @@ pub fn Jumble.game(self) -> Game {
     hooks: @hooks[..min(@hooks.size, 6)].map(((from, to)) => (from % count, to % count)),
     limit: @limit,
   )
+}
+
+// The move that a rival settles on, once it has finished thinking.
+pub fn choose(game: Game, rival: Rival) -> Move? {
+  var thought = Thought(game, rival)
+  while not thought.is_done() { thought.try_next() }
+  thought.best
+}
+
+// How a drawn game chooses between lifts and snips. Lifts make the heap settle sooner.
+pub type Habit = any_move | mostly_lifts | lifts_first
+
+// Plays a move for each pick, until the game is over. Gives the game as it stood before each move.
+pub fn positions(take game: Game, picks: [u8], habit: Habit) -> List<Game> {
+  var found = List<Game>()
+  for pick in picks {
+    if game.is_over() { break }
+    found.push(copy game)
+    wants_lift = match habit {
+      :any_move => false
+      :mostly_lifts => pick % 3 != 0
+      :lifts_first => true
+    }
+
+    moves = if wants_lift and not game.lifts().is_empty() { game.lifts() } else { game.moves() }
+    expect game.play(moves[Int(pick) % moves.size])
+  }
+
+  found
 }
