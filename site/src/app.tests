@@ -1,5 +1,8 @@
 import test_tabs { BrowserTab, css, role, wait }
-import ./playing { heap_title, log, open_game, open_on_phone, play, remarks, scores }
+import ./playing {
+  heading, heap_title, last_ring, log, open_game, open_on_phone, outlasts_a_lift, play, remarks,
+  scores,
+}
 
 with test_tabs
 
@@ -13,7 +16,7 @@ test "pointing at a piece traces its load, and pointing away stops" {
   expect remarks(tab)
     == ["Uncovers the handcart and the tandem.", "Red would have no prize to lift."]
   tab.hover(css("h1"))
-  expect tab.texts(css(".trace h2")) == ["Blue’s turn"]
+  expect heading(tab) == "Blue’s turn"
 }
 
 test "a lift takes the whole load, and passes the turn" {
@@ -95,7 +98,7 @@ test "after a hint, Enter makes the hinted move and not the one that had the foc
   tab.press("h")
   wait(2s)
   tab.press("enter")
-  wait(3200ms)
+  wait(outlasts_a_lift)
   expect scores(tab) == ["Blue £0", "Red £38"]
 }
 
@@ -104,10 +107,10 @@ test "if the mouse has traced another move, Enter traces its own before it makes
   tab.focus("Lift the anchor")
   tab.hover("Lift the milk churn")
   tab.press("enter")
-  wait(3200ms)
-  expect log(tab).is_empty() and tab.texts(css(".trace h2")) == ["Lift the anchor"]
+  wait(outlasts_a_lift)
+  expect log(tab).is_empty() and heading(tab) == "Lift the anchor"
   tab.press("enter")
-  wait(3200ms)
+  wait(outlasts_a_lift)
   expect log(tab) == ["Blue lifted the anchor for £12."]
 }
 
@@ -136,7 +139,7 @@ test "a window of any shape shows all that a large one does, with nothing cut of
   set_time_limit(120s)
   (rations, limit) = each((none, none), (some((5, 0)), none), (some((5, 0)), some(150)))
   tab = open_game(heap: 9999, rations: rations, limit: limit)
-  play(tab, tab.attribute(css(".ring:last-child"), "aria-label") else panic("there's no hook"))
+  play(tab, last_ring(tab))
   tab.hover(css("h1"))
   tab.focus(css("#piece-19"))
   everything = tab.screen()

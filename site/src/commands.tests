@@ -1,5 +1,6 @@
 import test_tabs { BrowserTab, becomes_true, css, wait }
-import ./playing { log, open_game, play, remarks }
+import ./hands { Hand }
+import ./playing { log, open_game, outlasts_a_lift, play, remarks }
 
 with test_tabs
 
@@ -50,23 +51,25 @@ test "Escape puts a hint down, and the panel says how things stand again" {
   expect not tab.is_visible("Lift it") and remarks(tab) == ["Safe waits: 16 of 17 hooks."]
 }
 
-type Way = hint | keys | mouse | finger
-
-test "Escape ends a trace, however it began" {
+fn expect_escape_to_end(begin_trace: fn(BrowserTab)) {
   tab = open_game()
   tab.hover(css("h1"))
   untraced = tab.screen()
-  match each(Way.hint, Way.keys, Way.mouse, Way.finger) {
-    :hint => tab.press("h")
-    :keys => tab.press("down")
-    :mouse => tab.hover("Lift the anchor")
-    :finger => tab.tap("Lift the anchor")
-  }
-
+  begin_trace(tab)
   wait(2s)
   expect tab.screen() != untraced
   tab.press("escape")
   expect tab.screen() == untraced
+}
+
+test "Escape ends a trace that the mouse, a finger or the focus began" {
+  hand = each(Hand.mouse, Hand.finger, Hand.enter)
+  expect_escape_to_end(tab => hand.point(tab, "Lift the anchor"))
+}
+
+test "Escape ends a trace that a hint or an arrow key began" {
+  key = each("h", "down")
+  expect_escape_to_end(tab => tab.press(key))
 }
 
 test "Escape still closes a dialog, and leaves a hint that's behind it" {
@@ -97,7 +100,7 @@ test "Enter makes a hint that has come back after the mouse crossed the heap" {
   tab = open_with_hint()
   cross_heap(tab)
   tab.press("enter")
-  wait(3200ms)
+  wait(outlasts_a_lift)
   expect log(tab) == [hint_made]
 }
 
@@ -108,7 +111,7 @@ test "Enter works a control that has been given the focus since the hint" {
   cross_heap(tab)
   if not is_focused_first { tab.focus("Safe waits") }
   tab.press("enter")
-  wait(3200ms)
+  wait(outlasts_a_lift)
   expect tab.attribute("Safe waits", "aria-pressed") == "true" and log(tab).is_empty()
 }
 

@@ -1,6 +1,8 @@
 // Games with a chosen crane, as the page shows them.
-import test_tabs { BrowserTab, becomes_true, css, wait }
-import ./playing { first_allowed, heap_title, log, open_game, play, remarks, scores, survey, trace }
+import test_tabs { BrowserTab, becomes_true, css }
+import ./playing {
+  first_allowed, heading, heap_title, log, open_game, play, remarks, scores, survey, trace,
+}
 
 with test_tabs
 
@@ -48,7 +50,7 @@ test "Hint goes by the crane" {
   play(tab, cone)
   tab.click("Hint")
   expect becomes_true(2s, () => tab.is_visible("Lift it"))
-  expect tab.texts(css(".trace h2")) == ["Lift the anchor"] and totals(tab) == "£152 145 of 150 kg"
+  expect heading(tab) == "Lift the anchor" and totals(tab) == "£152 145 of 150 kg"
 }
 
 test "a rival uses the big crane, which outlasts a reload, Undo and the end of the game" {

@@ -1,5 +1,5 @@
 import test_tabs { BrowserTab, css, open_tab }
-import ./playing { heap_title, log, open_game, play, scores, snips }
+import ./playing { heading, heap_title, log, open_game, play, scores, snips }
 import ./rules/bout { Bout, Setup }
 import ./rules/dealing { deal }
 import ./rules/game { Game }
@@ -116,7 +116,7 @@ test "a stronger rival is offered only after a win, and only if there is one" {
 
 test "at the end it's nobody's turn, and the next heap keeps the players and who starts" {
   tab = open_finished(9999, none)
-  expect tab.texts(css(".trace h2")) == ["Fished out"] and tab.count(css(".to-move")) == 0
+  expect heading(tab) == "Fished out" and tab.count(css(".to-move")) == 0
   expect scores(tab) == ["Blue £149", "Red £181"] and tab.is_disabled("Hint")
   tab.click("Next heap")
   expect tab.is_visible("Heap 1") and tab.texts(css(".to-move")) == ["Red £0"]

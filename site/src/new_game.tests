@@ -1,5 +1,5 @@
 import test_tabs { BrowserTab, css, open_tab, wait }
-import ./playing { heap_title, log, open_game, play, scores, snips }
+import ./playing { heading, heap_title, log, open_game, outlasts_a_lift, play, scores, snips }
 
 with test_tabs
 
@@ -7,13 +7,13 @@ test "a new game drops a move that was under way, whoever was making it" {
   set_time_limit(120s)
   tab = open_game(against: "Old Tom")
   tab.click("Lift the anchor")
-  wait(each(1s, 3200ms, 4s, 4600ms))
+  wait(each(1s, outlasts_a_lift, 4s, 4600ms))
   tab.click("New game")
   tab.type("Heap number", "42")
   tab.click("Start")
   wait(10s)
   expect tab.is_visible("Heap 42") and log(tab).is_empty()
-  expect scores(tab) == ["You £0", "Old Tom £0"] and tab.texts(css(".trace h2")) == ["Your turn"]
+  expect scores(tab) == ["You £0", "Old Tom £0"] and heading(tab) == "Your turn"
 }
 
 test "a rival can have the first move" {

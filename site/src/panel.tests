@@ -1,8 +1,9 @@
 // What the trace shows once a move has been acted out, if something was pointed at meanwhile.
 import random { Rng }
 import test_tabs { BrowserTab, becomes_true, css, wait }
+import ./hands { Hand }
 import ./picture/targets { targets }
-import ./playing { heading, log, open_game, open_on_phone, remarks }
+import ./playing { heading, log, open_game, open_on_phone, outlasts_a_lift, remarks }
 import ./rules/bout { Bout, Setup }
 import ./rules/dealing { last_heap }
 import ./rules/game { Game, Move }
@@ -64,7 +65,7 @@ test "a piece that the rival has lifted isn't traced" {
   tab.click("Snip the bathtub from the tandem")
   wait_until_rival_acts_out(tab, "Lift the bedspring")
   tab.hover("Lift the bedspring")
-  wait(3200ms)
+  wait(outlasts_a_lift)
   expect heading(tab) == "Your turn" and remarks(tab) == once_the_bedspring_is_lifted
 }
 
@@ -74,7 +75,7 @@ test "a piece that was tapped while the rival lifted it isn't traced" {
   tab.tap("Snip it")
   wait_until_rival_acts_out(tab, "Lift the bedspring")
   tab.tap("Lift the bedspring")
-  wait(3200ms)
+  wait(outlasts_a_lift)
   expect heading(tab) == "Your turn" and remarks(tab) == once_the_bedspring_is_lifted
 }
 
@@ -85,7 +86,7 @@ test "a hook that went up with a load isn't traced, and the arrow keys carry on 
   tab.press("enter")
   tab.press("left")
   expect tab.is_focused("Snip the anchor from the milk churn")
-  wait(3200ms)
+  wait(outlasts_a_lift)
   expect heading(tab) == "Red’s turn" and remarks(tab) == ["Safe waits: 14 of 16 hooks."]
   tab.press("down")
   expect heading(tab) == "Snip the tandem from the handcart" and tab.is_focused(heading(tab))
@@ -121,30 +122,6 @@ test "a ring that's tapped twice before the player's turn is traced when that be
   expect heading(tab) == "Snip the tyre from the racing bike"
 }
 
-type Hand = mouse | keys | finger
-
-fn Hand.point(self, tab: BrowserTab, move: Str) {
-  match self {
-    :mouse => tab.hover(move)
-    :keys => tab.focus(move)
-    :finger => tab.tap(move)
-  }
-}
-
-fn Hand.make(self, tab: BrowserTab, move: Str) {
-  @point(tab, move)
-  match self {
-    :mouse => tab.click(move)
-    :keys => tab.press("enter")
-    :finger => tab.tap(move)
-  }
-}
-
-// The heap settles after a move, and can carry a piece or a ring out from under the mouse.
-fn Hand.rests_on(self, tab: BrowserTab, move: Str) -> Bool {
-  self != :mouse or tab.count(css("[aria-label='{move}']:hover")) == 1
-}
-
 fn in_picture(game: Game) -> List<Move> { targets(game.heap).map(target => target.move) }
 
 // Picks from the first list half of the time, however short it is.
@@ -155,8 +132,9 @@ fn draw(edit rng: Rng, favored: [Move], all: [Move]) -> Move {
 
 test "a turn begins with a trace of what's pointed at, just if that's still in the canal" {
   set_time_limit(120s)
-  (hand, rival) = (each(Hand.mouse, Hand.keys, Hand.finger), each(none, some(Rival.nipper)))
-  var rng = random.stream(Int(hand), if rival is none { 0 } else { 1 })
+  (hand, seed) = each((Hand.mouse, 0), (Hand.enter, 1), (Hand.finger, 2))
+  rival = each(none, some(Rival.nipper))
+  var rng = random.stream(seed, if rival is none { 0 } else { 1 })
   setup = Setup { heap_number: 1 + rng.below(last_heap), rival, starter: :left }
   var bout = Bout(setup)
   tab = open_game(

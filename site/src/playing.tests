@@ -7,6 +7,11 @@
 //   pram 20 kg £6        →  (bathtub)
 //   and in a loop, (tandem 30 kg £35)  →  (bathtub 65 kg £7)  →  (delivery bike 25 kg £25)  →  (tandem)
 import test_tabs { BrowserTab, css, open_blank_tab, wait }
+import ./picture/timing { lift_length }
+
+// A lift is the longest move to act out. At these tests' four frames a second, it can start a frame
+// late and end a frame late.
+pub const outlasts_a_lift: Duration = lift_length + 600ms
 
 pub fn open_game(
   against: Str = "A friend",
@@ -52,7 +57,7 @@ pub fn open_on_phone() -> BrowserTab {
 
 pub fn play(tab: BrowserTab, move: Str) {
   tab.click(move)
-  wait(3200ms)
+  wait(outlasts_a_lift)
 }
 
 pub fn heap_title(tab: BrowserTab) -> Text { tab.texts(css(".heap-number")).join("") }
@@ -84,6 +89,17 @@ pub fn trace(tab: BrowserTab, move: Str) -> List<Text> {
   remarks(tab)
 }
 
-pub fn first_allowed(tab: BrowserTab) -> Text {
-  tab.attribute(css(".target:nth-child(1 of .allowed)"), "aria-label") else panic("there's no move")
+// The moves of the buttons that a selector such as ".ring" finds, in the page's order.
+pub fn labels(tab: BrowserTab, selector: Str) -> List<Text> {
+  List.filled_by(
+    tab.count(css(selector)),
+    at => label_of(tab, ":nth-child({at + 1} of {selector})"),
+  )
+}
+
+pub fn first_allowed(tab: BrowserTab) -> Text { label_of(tab, ":nth-child(1 of .allowed)") }
+pub fn last_ring(tab: BrowserTab) -> Text { label_of(tab, ".ring:last-child") }
+
+fn label_of(tab: BrowserTab, selector: Str) -> Text {
+  tab.attribute(css(".target{selector}"), "aria-label") else panic("there's no such move")
 }

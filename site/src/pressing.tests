@@ -1,7 +1,8 @@
 // A press only makes a move that was already traced when it began.
 import random
 import test_tabs { BrowserTab, becomes_true, css, wait }
-import ./playing { heading, log, open_game, order_behind, play }
+import ./hands { Hand }
+import ./playing { heading, log, open_game, order_behind, outlasts_a_lift, play }
 
 with test_tabs
 
@@ -9,7 +10,7 @@ with test_tabs
 fn click_in_place(tab: BrowserTab) {
   tab.pointer_down()
   tab.pointer_up()
-  wait(3200ms)
+  wait(outlasts_a_lift)
 }
 
 const drum_lifted = "Blue lifted the oil drum, the pram and the garden gate for £14."
@@ -54,36 +55,6 @@ test "a click only traces a piece that a move has left under a still mouse" {
 test "a stylus taps as a finger does, and a mouse doesn't" {
   expect is_tap(PointerEvent { touch: true }) and not is_tap(PointerEvent {})
   expect is_tap(PointerEvent { pen: true })
-}
-
-type Hand = mouse | finger | space | enter
-
-// Gets ready to press a button, which may itself trace its move.
-fn Hand.reach(self, tab: BrowserTab, button: Str) {
-  match self {
-    :mouse => tab.hover(button)
-    :finger => {}
-    :space | :enter => tab.focus(button)
-  }
-}
-
-fn Hand.press(self, tab: BrowserTab, button: Str) {
-  match self {
-    :mouse => tab.pointer_down()
-    :finger => {
-      box = tab.bounding_box(button)
-      tab.finger_down(button, box.width / 2.0, box.height / 2.0)
-    }
-    :space | :enter => tab.key_down(@name)
-  }
-}
-
-fn Hand.release(self, tab: BrowserTab) {
-  match self {
-    :mouse => tab.pointer_up()
-    :finger => tab.finger_up()
-    :space | :enter => tab.key_up(@name)
-  }
 }
 
 // Hint picks the pram on heap 7.
@@ -146,7 +117,7 @@ test "a finger that's already down doesn't make a hint whose button appears unde
   tab.finger_down(css(".trace"), panel.width / 2.0, button.y - panel.y + 5.0)
   Stir.hint.happen(tab, 0)
   tab.finger_up()
-  wait(3200ms)
+  wait(outlasts_a_lift)
   expect log(tab).is_empty()
   play(tab, "Lift it")
   expect log(tab) == ["Blue lifted the pram and the garden gate for £12."]
@@ -157,17 +128,17 @@ test "Space makes the move that an arrow key has traced" {
   tab.press("down")
   expect heading(tab) == "Lift the anchor"
   tab.press("space")
-  wait(3200ms)
+  wait(outlasts_a_lift)
   expect log(tab) == ["Blue lifted the anchor for £12."]
 }
 
 test "a screen reader's click, with no press behind it, traces a move, and a second makes it" {
   tab = open_game(heap: 7)
   tab.fire_event("Lift the oil drum", "click")
-  wait(3200ms)
+  wait(outlasts_a_lift)
   expect heading(tab) == "Lift the oil drum" and log(tab).is_empty()
   tab.fire_event("Lift the oil drum", "click")
-  wait(3200ms)
+  wait(outlasts_a_lift)
   expect log(tab) == [drum_lifted]
 }
 

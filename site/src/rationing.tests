@@ -1,6 +1,8 @@
 // Rationed games, as the page shows them. All are on heap 7, with the left bank first.
-import test_tabs { BrowserTab, becomes_true, css, open_tab }
-import ./playing { first_allowed, log, open_game, play, remarks, scores, snips, survey, trace }
+import test_tabs { BrowserTab, becomes_true, css }
+import ./playing {
+  first_allowed, heading, log, open_game, play, remarks, scores, snips, survey, trace,
+}
 
 with test_tabs
 
@@ -137,7 +139,7 @@ test "a rival spends its own snips, and Undo gives both players theirs back" {
 test "a refused snip can be traced by a tap, but not confirmed" {
   tab = open_game(heap: 7, has_touch: true, rations: (0, 0))
   for _ in 0..2 { tab.tap(tandem) }
-  expect tab.texts(css(".trace h2")) == [tandem] and tab.count(css("#confirm")) == 0
+  expect heading(tab) == tandem and tab.count(css("#confirm")) == 0
   expect tab.is_disabled("Undo")
 }
 

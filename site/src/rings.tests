@@ -2,16 +2,16 @@
 import math { tau }
 import random
 import test_tabs { BoundingBox, BrowserTab, css, wait }
+import ./hands { Hand }
 import ./picture/geometry { Point, point }
-import ./playing { first_allowed, heading, log, open_game, play }
+import ./playing { first_allowed, heading, labels, log, open_game, play }
 
 with test_tabs
 
 // Unlike `tap`, this fails if the button doesn't have its own middle.
 fn tap_middle(tab: BrowserTab, button: Str) {
-  box = tab.bounding_box(button)
-  tab.finger_down(button, box.width / 2.0, box.height / 2.0)
-  tab.finger_up()
+  Hand.finger.press(tab, button)
+  Hand.finger.release(tab)
 }
 
 test "on a small screen, two taps on the middle of a ring snip that ring" {
@@ -34,13 +34,8 @@ data Ring { label: Text, box: BoundingBox }
 fn Ring.middle(self) -> Point { point(@box.x + @box.width / 2.0, @box.y + @box.height / 2.0) }
 
 fn rings_on(tab: BrowserTab) -> List<Ring> {
-  var found = List<Ring>()
-  for at, box in tab.bounding_boxes(css(".ring")) {
-    label = tab.attribute(css(".ring:nth-child({at + 1} of .ring)"), "aria-label")
-    found.push(Ring { label: label else panic("no label"), box })
-  }
-
-  found
+  (snips, boxes) = (labels(tab, ".ring"), tab.bounding_boxes(css(".ring")))
+  List.filled_by(snips.size, at => Ring { label: snips[at], box: boxes[at] })
 }
 
 test "at any size, a point within 11 px of some rings belongs to the one whose middle is nearest" {

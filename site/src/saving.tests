@@ -1,5 +1,5 @@
 import test_tabs { becomes_true, css, open_tab, wait }
-import ./playing { heap_title, log, open_game, play, remarks, scores }
+import ./playing { heap_title, last_ring, log, open_game, play, remarks, scores }
 
 with test_tabs
 
@@ -32,7 +32,7 @@ test "a reload keeps the heap, the rival and who moved first" {
     shown = tab.screen()
     tab.reload()
     expect tab.screen() == shown and tab.is_visible("Heap {heap}")
-    play(tab, tab.attribute(css(".ring:last-child"), "aria-label") else panic("there's no hook"))
+    play(tab, last_ring(tab))
   }
 
   expect log(tab).last()?.starts_with(starter) == true

@@ -1,7 +1,7 @@
 // Tracing a move leaves the picture where it is, however the page is scrolled.
 import random
 import test_tabs { BoundingBox, BrowserTab, becomes_true, css, wait }
-import ./playing { heading, log, open_game }
+import ./playing { heading, labels, log, open_game }
 
 with test_tabs
 
@@ -40,11 +40,10 @@ fn is_in_view(box: BoundingBox, height: Int) -> Bool {
 
 // The pieces and rings that can be reached without scrolling.
 fn moves_in_view(tab: BrowserTab, height: Int) -> List<Text> {
+  (moves, boxes) = (labels(tab, ".target"), tab.bounding_boxes(css(".target")))
   var found = List<Text>()
-  for at, box in tab.bounding_boxes(css(".target")) {
-    if not is_in_view(box, height) { continue }
-    button = css(".target:nth-child({at + 1} of .target)")
-    found.push(tab.attribute(button, "aria-label") else panic("no label"))
+  for at, move in moves {
+    if is_in_view(boxes[at], height) { found.push(move) }
   }
 
   found

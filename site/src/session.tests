@@ -1,6 +1,6 @@
 import random
 import test_tabs { becomes_true, css, open_tab, wait }
-import ./playing { log, open_game, order_behind, play, remarks, scores }
+import ./playing { heading, log, open_game, order_behind, outlasts_a_lift, play, remarks, scores }
 
 with test_tabs
 
@@ -10,7 +10,7 @@ test "the score waits for the load to land, and no move can be made meanwhile" {
   tab.click("Lift the milk churn")
   wait(1s)
   expect scores(tab) == ["Blue £0", "Red £0"] and log(tab).is_empty()
-  wait(2200ms)
+  wait(outlasts_a_lift - 1s)
   expect log(tab) == ["Blue lifted the anchor for £12."]
 }
 
@@ -46,7 +46,7 @@ test "a hint picks out a move, and waits for it to be confirmed" {
   play(tab, "Snip the bathtub from the tandem")
   tab.click("Hint")
   expect becomes_true(2s, () => tab.is_visible("Lift it") or tab.is_visible("Snip it"))
-  expect tab.texts(css(".trace h2")) == ["Lift the bedspring"] and log(tab).size == 1
+  expect heading(tab) == "Lift the bedspring" and log(tab).size == 1
   play(tab, "Lift it")
   expect scores(tab) == ["Blue £0", "Red £38"] and not tab.is_visible("Lift it")
 }
@@ -58,7 +58,7 @@ test "a hint is what Old Tom would play, whoever the opponent is" {
   tab = open_game(against: each("A friend", "Nipper", "Mags"), heap: telling_heap)
   tab.click("Hint")
   expect becomes_true(2s, () => tab.count(css("#confirm")) == 1)
-  expect tab.texts(css(".trace h2")) == ["Lift the bedspring"]
+  expect heading(tab) == "Lift the bedspring"
 }
 
 test "the rival who was chosen is the one who plays" {
@@ -68,8 +68,8 @@ test "the rival who was chosen is the one who plays" {
     ("Old Tom", "Lift the bedspring"),
   )
   tab = open_game(against: rival, heap: telling_heap, starter: rival)
-  expect becomes_true(2s, () => tab.texts(css(".trace h2")) != ["{rival}’s turn"])
-  expect tab.texts(css(".trace h2")) == [opening]
+  expect becomes_true(2s, () => heading(tab) != "{rival}’s turn")
+  expect heading(tab) == opening
   wait(4s)
   expect log(tab).size == 1 and tab.count(opening) == 0
 }
@@ -78,7 +78,7 @@ test "a hint that's overtaken by a move is dropped" {
   tab = open_game()
   tab.click("Hint")
   play(tab, "Lift the anchor")
-  expect tab.texts(css(".trace h2")) == ["Red’s turn"]
+  expect heading(tab) == "Red’s turn"
 }
 
 test "a hint that's overtaken by Undo is dropped too" {
@@ -88,17 +88,17 @@ test "a hint that's overtaken by Undo is dropped too" {
   tab.click("Undo")
   wait(2s)
   tab.hover(css("h1"))
-  expect tab.texts(css(".trace h2")) == ["Blue’s turn"] and log(tab).is_empty()
+  expect heading(tab) == "Blue’s turn" and log(tab).is_empty()
 }
 
 test "the keys for Hint, Undo and Stop tracing don't disturb a rival's opening move" {
   tab = open_game(against: "Nipper", starter: "Nipper")
-  expect becomes_true(2s, () => tab.texts(css(".trace h2")) == ["Lift the milk churn"])
+  expect becomes_true(2s, () => heading(tab) == "Lift the milk churn")
   tab.press("h")
   tab.press("u")
   tab.press("escape")
   wait(500ms)
-  expect tab.texts(css(".trace h2")) == ["Lift the milk churn"] and tab.count(css("#confirm")) == 0
+  expect heading(tab) == "Lift the milk churn" and tab.count(css("#confirm")) == 0
   expect remarks(tab)
     == ["Uncovers the handcart and the tandem.", "You would have no prize to lift."]
   wait(4s)
@@ -110,11 +110,11 @@ test "Undo takes back the player's move at any point in the rival's reply" {
   tab = open_game(against: "Mags")
   expect tab.is_disabled("Undo")
   tab.click("Lift the anchor")
-  wait(each(1s, 3200ms, 4s, 4600ms, 10s))
+  wait(each(1s, outlasts_a_lift, 4s, 4600ms, 10s))
   tab.click("Undo")
   wait(10s)
   expect log(tab).is_empty() and scores(tab) == ["You £0", "Mags £0"]
-  expect tab.texts(css(".trace h2")) == ["Your turn"] and tab.count("Lift the anchor") == 1
+  expect heading(tab) == "Your turn" and tab.count("Lift the anchor") == 1
 }
 
 test "Undo stops a lift at once" {
@@ -135,9 +135,9 @@ test "on every turn, the rival thinks and then traces its move before making it"
   ] {
     tab.click(move)
     wait(450ms)
-    expect tab.texts(css(".trace h2")) == ["Nipper’s turn"]
+    expect heading(tab) == "Nipper’s turn"
     wait(600ms)
-    expect tab.texts(css(".trace h2")) == [reply] and tab.count(reply) == 1
+    expect heading(tab) == reply and tab.count(reply) == 1
     wait(2s)
     expect tab.count(reply) == 0
   }
@@ -145,13 +145,13 @@ test "on every turn, the rival thinks and then traces its move before making it"
 
 test "a rival traces its opening again if the same game is started afresh" {
   tab = open_game(against: "Nipper", starter: "Nipper")
-  expect becomes_true(2s, () => tab.texts(css(".trace h2")) == ["Lift the milk churn"])
+  expect becomes_true(2s, () => heading(tab) == "Lift the milk churn")
   tab.click("New game")
   tab.type("Heap number", "1")
   tab.type("First move", "Nipper")
   tab.click("Start")
   wait(600ms)
-  expect tab.texts(css(".trace h2")) == ["Lift the milk churn"]
+  expect heading(tab) == "Lift the milk churn"
   wait(4s)
   expect scores(tab) == ["You £0", "Nipper £17"]
 }
@@ -173,11 +173,11 @@ test "however the mouse and the keys are mixed, Enter only makes the move that's
     }
 
     wait(1s)
-    (heading, logged) = (tab.texts(css(".trace h2")), log(tab).size)
+    (traced, logged) = (heading(tab), log(tab).size)
     tab.press("enter")
     wait(500ms)
     if log(tab).size == logged { continue }
-    expect heading == [order_behind(log(tab)[0])]
+    expect traced == order_behind(log(tab)[0])
     moves_made += 1
   }
 

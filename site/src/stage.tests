@@ -1,7 +1,9 @@
 import test_tabs { BrowserTab, TestColor, css, wait }
 import ./picture/geometry { beam_y, point, snip_at, width }
 import ./picture/shapes { risky }
-import ./playing { heading, log, open_game, open_on_phone, play, remarks, scores, trace }
+import ./playing {
+  heading, labels, log, open_game, open_on_phone, outlasts_a_lift, play, remarks, scores, trace,
+}
 import ./rules/heap { Side }
 
 with test_tabs
@@ -86,13 +88,7 @@ test "the safe waits are counted, and marked when asked for" {
 
 // How many of the rings on the page have a color.
 fn count_rings(tab: BrowserTab, has_color: fn(TestColor) -> Bool) -> Int {
-  var count = 0
-  for at in 1..=tab.count(css(".ring")) {
-    snip = tab.attribute(css(".ring:nth-child({at} of .ring)"), "aria-label") else panic("no label")
-    if has_color(color_near(tab, snip, 0.0, -9.0)) { count += 1 }
-  }
-
-  count
+  labels(tab, ".ring").count(snip => has_color(color_near(tab, snip, 0.0, -9.0)))
 }
 
 test "rings are dark while their player has to lift, and a free snip can be marked safe" {
@@ -159,9 +155,9 @@ test "on a phone, one tap only traces, and a second on the same thing makes the 
   tab.tap("Snip the bathtub from the tandem")
   tab.tap("Lift the anchor")
   wait(1s)
-  expect tab.texts(css(".trace h2")) == ["Lift the anchor"] and tab.is_disabled("Undo")
+  expect heading(tab) == "Lift the anchor" and tab.is_disabled("Undo")
   tab.tap("Lift the anchor")
-  wait(3200ms)
+  wait(outlasts_a_lift)
   expect log(tab) == ["You lifted the anchor for £12."]
 }
 
@@ -171,7 +167,7 @@ test "a tapped move can be confirmed by its button, unless the crane would refus
   expect not tab.is_visible("Lift it")
   tab.tap("Lift the anchor")
   tab.tap("Lift it")
-  wait(3200ms)
+  wait(outlasts_a_lift)
   expect scores(tab)[0] == "You £12"
 }
 
@@ -181,7 +177,7 @@ test "a tap on the sky puts a tapped move down, so that the next tap only traces
   sky = tab.bounding_box(css("#scene"))
   tab.finger_down(css("#scene"), sky.width / 2.0, sky.height / 5.0)
   tab.finger_up()
-  expect tab.texts(css(".trace h2")) == ["Your turn"]
+  expect heading(tab) == "Your turn"
   tab.tap("Lift the anchor")
   expect tab.is_visible("Lift it") and tab.is_disabled("Undo")
 }
@@ -197,7 +193,7 @@ test "the arrow keys go on from where the focused piece is now, once it has fall
   tab.focus("Lift the garden gate")
   tab.press("enter")
   tab.focus("Lift the anchor")
-  wait(3200ms)
+  wait(outlasts_a_lift)
   tab.press("down")
   expect tab.is_focused("Lift the tandem")
 }
