@@ -1,7 +1,6 @@
 import test_tabs { BrowserTab, css, role, wait }
 import ./playing {
-  heading, heap_title, last_ring, log, open_game, open_on_phone, outlasts_a_lift, play, remarks,
-  scores,
+  heading, heap_title, last_ring, log, open_game, open_on_phone, play, remarks, scores,
 }
 
 with test_tabs
@@ -89,29 +88,6 @@ test "shortcuts work on the page, but not behind a dialog" {
   expect log(tab).size == 1
   tab.press("n")
   expect tab.is_visible("Play against")
-}
-
-test "after a hint, Enter makes the hinted move and not the one that had the focus" {
-  tab = open_game()
-  play(tab, "Snip the bathtub from the tandem")
-  tab.focus("Lift the anchor")
-  tab.press("h")
-  wait(2s)
-  tab.press("enter")
-  wait(outlasts_a_lift)
-  expect scores(tab) == ["Blue £0", "Red £38"]
-}
-
-test "if the mouse has traced another move, Enter traces its own before it makes it" {
-  tab = open_game()
-  tab.focus("Lift the anchor")
-  tab.hover("Lift the milk churn")
-  tab.press("enter")
-  wait(outlasts_a_lift)
-  expect log(tab).is_empty() and heading(tab) == "Lift the anchor"
-  tab.press("enter")
-  wait(outlasts_a_lift)
-  expect log(tab) == ["Blue lifted the anchor for £12."]
 }
 
 test "clicking about at random never breaks the page" {

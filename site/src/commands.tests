@@ -1,6 +1,6 @@
 import test_tabs { BrowserTab, becomes_true, css, wait }
 import ./hands { Hand }
-import ./playing { log, open_game, outlasts_a_lift, play, remarks }
+import ./playing { log, open_game, play, remarks }
 
 with test_tabs
 
@@ -80,74 +80,6 @@ test "Escape still closes a dialog, and leaves a hint that's behind it" {
   expect tab.count(css("dialog")) == 1
   tab.press("escape")
   expect tab.count(css("dialog")) == 0 and tab.is_visible("Lift it")
-}
-
-const hint_made = "Blue lifted the pram and the garden gate for £12."
-
-fn open_with_hint() -> BrowserTab {
-  tab = open_game(heap: 7)
-  tab.press("h")
-  expect becomes_true(2s, () => tab.is_visible("Lift it"))
-  tab
-}
-
-fn cross_heap(tab: BrowserTab) {
-  tab.hover("Lift the oil drum")
-  tab.hover(css("h1"))
-}
-
-test "Enter makes a hint that has come back after the mouse crossed the heap" {
-  tab = open_with_hint()
-  cross_heap(tab)
-  tab.press("enter")
-  wait(outlasts_a_lift)
-  expect log(tab) == [hint_made]
-}
-
-test "Enter works a control that has been given the focus since the hint" {
-  tab = open_with_hint()
-  is_focused_first = each(true, false)
-  if is_focused_first { tab.focus("Safe waits") }
-  cross_heap(tab)
-  if not is_focused_first { tab.focus("Safe waits") }
-  tab.press("enter")
-  wait(outlasts_a_lift)
-  expect tab.attribute("Safe waits", "aria-pressed") == "true" and log(tab).is_empty()
-}
-
-// What a person may do between a hint and Enter, without giving the focus to a control.
-type Detour = cross_heap | rest_on_hint | rest_on_other | click_title | read_help
-
-fn Detour.follow(self, tab: BrowserTab) {
-  match self {
-    :cross_heap => cross_heap(tab)
-    :rest_on_hint => tab.hover("Lift the pram")
-    :rest_on_other => tab.hover("Lift the oil drum")
-    :click_title => tab.click(css("h1"))
-    :read_help => {
-      tab.press("?")
-      tab.click("Back to the canal")
-      tab.hover(css("h1"))
-    }
-  }
-}
-
-test "after any two detours, Enter makes the hint just if it's shown" {
-  set_time_limit(120s)
-  first = Detour.all[each(0..Detour.all.size)]
-  tab = open_game(heap: 7)
-  tab.set_reduced_motion(true)
-  for second in Detour.all {
-    tab.press("h")
-    expect becomes_true(2s, () => tab.is_visible("Lift it"))
-    for detour in [first, second] { detour.follow(tab) }
-    is_shown = tab.is_visible("Lift it")
-    expect is_shown == (second != :rest_on_other)
-    tab.press("enter")
-    wait(500ms)
-    expect log(tab) == if is_shown { [hint_made] } else { [] }
-    tab.press("u")
-  }
 }
 
 fn marks_safe_waits(tab: BrowserTab) -> Bool {

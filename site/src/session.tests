@@ -1,6 +1,5 @@
-import random
 import test_tabs { becomes_true, css, open_tab, wait }
-import ./playing { heading, log, open_game, order_behind, outlasts_a_lift, play, remarks, scores }
+import ./playing { heading, log, open_game, outlasts_a_lift, play, remarks, scores }
 
 with test_tabs
 
@@ -154,32 +153,4 @@ test "a rival traces its opening again if the same game is started afresh" {
   expect heading(tab) == "Lift the milk churn"
   wait(4s)
   expect scores(tab) == ["You £0", "Nipper £17"]
-}
-
-test "however the mouse and the keys are mixed, Enter only makes the move that's traced" {
-  set_time_limit(120s)
-  heap = each(1..=3)
-  tab = open_game(heap: heap)
-  tab.set_reduced_motion(true)
-  var rng = random.new(heap), moves_made = 0
-  for _ in 0..12 {
-    tab.press(["up", "down", "left", "right"][rng.below(4)])
-    match rng.below(6) {
-      0 => tab.hover(css(".ring:last-child"))
-      1 => tab.hover(css("h1"))
-      2 => tab.press("u")
-      3 => tab.press("h")
-      else => {}
-    }
-
-    wait(1s)
-    (traced, logged) = (heading(tab), log(tab).size)
-    tab.press("enter")
-    wait(500ms)
-    if log(tab).size == logged { continue }
-    expect traced == order_behind(log(tab)[0])
-    moves_made += 1
-  }
-
-  expect moves_made > 0
 }

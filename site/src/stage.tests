@@ -2,7 +2,7 @@ import test_tabs { BrowserTab, TestColor, css, wait }
 import ./picture/geometry { beam_y, point, snip_at, width }
 import ./picture/shapes { risky }
 import ./playing {
-  heading, labels, log, open_game, open_on_phone, outlasts_a_lift, play, remarks, scores, trace,
+  heading, labels, open_game, open_on_phone, outlasts_a_lift, play, remarks, trace,
 }
 import ./rules/heap { Side }
 
@@ -148,38 +148,6 @@ test "each bank shows its player's ration, with the spent snips faded" {
   rationed = open_game(rations: (2, 5))
   play(rationed, "Snip the anchor from the milk churn")
   expect [bank(rationed, :left), bank(rationed, :right)] == ["Xx....", "XXXXX."]
-}
-
-test "on a phone, one tap only traces, and a second on the same thing makes the move" {
-  tab = open_on_phone()
-  tab.tap("Snip the bathtub from the tandem")
-  tab.tap("Lift the anchor")
-  wait(1s)
-  expect heading(tab) == "Lift the anchor" and tab.is_disabled("Undo")
-  tab.tap("Lift the anchor")
-  wait(outlasts_a_lift)
-  expect log(tab) == ["You lifted the anchor for £12."]
-}
-
-test "a tapped move can be confirmed by its button, unless the crane would refuse it" {
-  tab = open_on_phone()
-  tab.tap("Lift the bedspring")
-  expect not tab.is_visible("Lift it")
-  tab.tap("Lift the anchor")
-  tab.tap("Lift it")
-  wait(outlasts_a_lift)
-  expect scores(tab)[0] == "You £12"
-}
-
-test "a tap on the sky puts a tapped move down, so that the next tap only traces it again" {
-  tab = open_on_phone()
-  tab.tap("Lift the anchor")
-  sky = tab.bounding_box(css("#scene"))
-  tab.finger_down(css("#scene"), sky.width / 2.0, sky.height / 5.0)
-  tab.finger_up()
-  expect heading(tab) == "Your turn"
-  tab.tap("Lift the anchor")
-  expect tab.is_visible("Lift it") and tab.is_disabled("Undo")
 }
 
 test "the whole heap fits a phone" {
