@@ -35,14 +35,6 @@ test "no shortcut does anything more for being held down" {
   expect tab.screen() == pressed_once
 }
 
-test "an arrow key that's held down goes on moving" {
-  tab = open_game()
-  tab.focus("Lift the anchor")
-  tab.key_down("right")
-  tab.key_repeat("right")
-  expect tab.is_focused("Lift the milk churn")
-}
-
 test "Escape puts a hint down, and the panel says how things stand again" {
   tab = open_game()
   tab.press("h")

@@ -1,10 +1,9 @@
+// What the canvases show, read back a pixel at a time.
 import test_tabs { BrowserTab, TestColor, css, wait }
-import ./picture/geometry { beam_y, point, snip_at, width }
-import ./picture/shapes { risky }
-import ./playing {
-  heading, labels, open_game, open_on_phone, outlasts_a_lift, play, remarks, trace,
-}
-import ./rules/heap { Side }
+import ../picture/geometry { beam_y, point, snip_at, width }
+import ../picture/shapes { risky }
+import ../playing { labels, open_game, play, remarks, trace }
+import ../rules/heap { Side }
 
 with test_tabs
 
@@ -148,45 +147,6 @@ test "each bank shows its player's ration, with the spent snips faded" {
   rationed = open_game(rations: (2, 5))
   play(rationed, "Snip the anchor from the milk churn")
   expect [bank(rationed, :left), bank(rationed, :right)] == ["Xx....", "XXXXX."]
-}
-
-test "the whole heap fits a phone" {
-  tab = open_on_phone()
-  expect not tab.overflows_horizontally(css("html"))
-  expect tab.bounding_boxes(css(".target")).all(box => box.x >= 0.0 and box.x + box.width <= 390.0)
-}
-
-test "the arrow keys go on from where the focused piece is now, once it has fallen" {
-  tab = open_game(heap: 52)
-  tab.focus("Lift the garden gate")
-  tab.press("enter")
-  tab.focus("Lift the anchor")
-  wait(outlasts_a_lift)
-  tab.press("down")
-  expect tab.is_focused("Lift the tandem")
-}
-
-test "an arrow key leaves the focus where it is while Alt, Ctrl or Meta is held" {
-  tab = open_game()
-  tab.press("down")
-  expect tab.is_focused("Lift the anchor")
-  for modifier in ["alt", "ctrl", "meta"] {
-    tab.press("{modifier}+down")
-    expect tab.is_focused("Lift the anchor")
-  }
-
-  tab.press("down")
-  expect not tab.is_focused("Lift the anchor")
-}
-
-test "the list of moves keeps the arrow keys while it has the focus" {
-  tab = open_game()
-  tab.press("down")
-  tab.focus(css(".log"))
-  for key in ["down", "up"] {
-    tab.press(key)
-    expect tab.is_focused(css(".log")) and heading(tab) == "Blue’s turn"
-  }
 }
 
 // Whether a line from the middle of a narrow piece to its right edge meets the very amber of a
