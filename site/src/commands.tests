@@ -1,3 +1,4 @@
+// The shortcuts.
 import test_tabs { BrowserTab, becomes_true, css, wait }
 import ./hands { Hand }
 import ./playing { log, open_game, play, remarks }
@@ -11,6 +12,19 @@ fn three_moves_in() -> BrowserTab {
   }
 
   tab
+}
+
+test "shortcuts work on the page, but not behind a dialog" {
+  tab = open_game()
+  play(tab, "Lift the anchor")
+  tab.press("s")
+  expect tab.attribute("Safe waits", "aria-pressed") == "true"
+  tab.press("?")
+  tab.press("u")
+  tab.click("Back to the canal")
+  expect log(tab).size == 1
+  tab.press("n")
+  expect tab.is_visible("Play against")
 }
 
 test "holding U takes back one move, and not the whole game" {

@@ -13,6 +13,9 @@ import ./picture/timing { lift_length }
 // late and end a frame late.
 pub const outlasts_a_lift: Duration = lift_length + 600ms
 
+// The three rivals each open this heap in a different way.
+pub const telling_heap = 35
+
 pub fn open_game(
   against: Str = "A friend",
   heap: Int = 1,

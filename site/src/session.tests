@@ -1,5 +1,6 @@
+// Whose turn it is while a move is acted out, and how a rival takes its own.
 import test_tabs { becomes_true, css, open_tab, wait }
-import ./playing { heading, log, open_game, outlasts_a_lift, play, remarks, scores }
+import ./playing { heading, log, open_game, outlasts_a_lift, play, remarks, scores, telling_heap }
 
 with test_tabs
 
@@ -40,26 +41,6 @@ test "the player can't move for the rival" {
   expect tab.count("Snip the bathtub from the tandem") == 1
 }
 
-test "a hint picks out a move, and waits for it to be confirmed" {
-  tab = open_game()
-  play(tab, "Snip the bathtub from the tandem")
-  tab.click("Hint")
-  expect becomes_true(2s, () => tab.is_visible("Lift it") or tab.is_visible("Snip it"))
-  expect heading(tab) == "Lift the bedspring" and log(tab).size == 1
-  play(tab, "Lift it")
-  expect scores(tab) == ["Blue £0", "Red £38"] and not tab.is_visible("Lift it")
-}
-
-// The three rivals each open this heap in a different way.
-const telling_heap = 35
-
-test "a hint is what Old Tom would play, whoever the opponent is" {
-  tab = open_game(against: each("A friend", "Nipper", "Mags"), heap: telling_heap)
-  tab.click("Hint")
-  expect becomes_true(2s, () => tab.count(css("#confirm")) == 1)
-  expect heading(tab) == "Lift the bedspring"
-}
-
 test "the rival who was chosen is the one who plays" {
   (rival, opening) = each(
     ("Nipper", "Snip the milk churn from the bedspring"),
@@ -71,23 +52,6 @@ test "the rival who was chosen is the one who plays" {
   expect heading(tab) == opening
   wait(4s)
   expect log(tab).size == 1 and tab.count(opening) == 0
-}
-
-test "a hint that's overtaken by a move is dropped" {
-  tab = open_game()
-  tab.click("Hint")
-  play(tab, "Lift the anchor")
-  expect heading(tab) == "Red’s turn"
-}
-
-test "a hint that's overtaken by Undo is dropped too" {
-  tab = open_game()
-  play(tab, "Snip the bathtub from the tandem")
-  tab.click("Hint")
-  tab.click("Undo")
-  wait(2s)
-  tab.hover(css("h1"))
-  expect heading(tab) == "Blue’s turn" and log(tab).is_empty()
 }
 
 test "the keys for Hint, Undo and Stop tracing don't disturb a rival's opening move" {
@@ -102,27 +66,6 @@ test "the keys for Hint, Undo and Stop tracing don't disturb a rival's opening m
     == ["Uncovers the handcart and the tandem.", "You would have no prize to lift."]
   wait(4s)
   expect scores(tab) == ["You £0", "Nipper £17"]
-}
-
-test "Undo takes back the player's move at any point in the rival's reply" {
-  set_time_limit(120s)
-  tab = open_game(against: "Mags")
-  expect tab.is_disabled("Undo")
-  tab.click("Lift the anchor")
-  wait(each(1s, outlasts_a_lift, 4s, 4600ms, 10s))
-  tab.click("Undo")
-  wait(10s)
-  expect log(tab).is_empty() and scores(tab) == ["You £0", "Mags £0"]
-  expect heading(tab) == "Your turn" and tab.count("Lift the anchor") == 1
-}
-
-test "Undo stops a lift at once" {
-  tab = open_game()
-  tab.click("Lift the anchor")
-  wait(500ms)
-  tab.click("Undo")
-  play(tab, "Lift the milk churn")
-  expect scores(tab) == ["Blue £17", "Red £0"]
 }
 
 test "on every turn, the rival thinks and then traces its move before making it" {

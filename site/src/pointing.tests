@@ -1,4 +1,4 @@
-// What the trace shows once a move has been acted out, if something was pointed at meanwhile.
+// Pointing at a move traces it, for as long as its piece or hook is in the canal.
 import random { Rng }
 import test_tabs { BrowserTab, becomes_true, css, wait }
 import ./hands { Hand }
@@ -9,8 +9,22 @@ import ./rules/dealing { last_heap }
 import ./rules/game { Game, Move }
 import ./rules/rival { Rival }
 import ./rules/samples { choose }
+import ./words
 
 with test_tabs
+
+test "pointing at a piece traces its load, and pointing away stops" {
+  tab = open_game()
+  tab.hover("Lift the milk churn")
+  expect tab.texts(css(".load li")) == ["milk churn 15 kg", "anchor 55 kg"]
+  expect tab.texts(css(".totals")) == ["£17 70 of 100 kg"]
+  (gauge, filled) = (tab.bounding_box(css(".gauge")), tab.bounding_box(css(".gauge span")))
+  expect (filled.width / gauge.width).is_near(0.7, 0.01)
+  expect remarks(tab)
+    == ["Uncovers the handcart and the tandem.", "Red would have no prize to lift."]
+  tab.hover(css("h1"))
+  expect heading(tab) == "Blue’s turn"
+}
 
 // Clicks a move, and moves the mouse by one pixel while it's acted out.
 fn click_unsteadily(tab: BrowserTab, move: Str) {
