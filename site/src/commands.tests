@@ -78,7 +78,7 @@ test "Escape ends a trace that a hint or an arrow key began" {
   expect_escape_to_end(tab => tab.press(key))
 }
 
-test "Escape still closes a dialog, and leaves a hint that's behind it" {
+test "Escape closes a dialog, and leaves a hint that's behind it" {
   tab = open_game()
   tab.press("h")
   expect becomes_true(2s, () => tab.is_visible("Lift it"))

@@ -23,7 +23,7 @@ test "a load of just the limit is lifted" {
   expect log(tab) == ["Blue lifted the oil drum, the pram and the garden gate for £14."]
 }
 
-test "a heavier one is refused, and it's still Blue's turn" {
+test "a load that's over the chosen limit is refused, and it's still Blue's turn" {
   tab = open_game(heap: 7, limit: 80)
   play(tab, "Lift the oil drum")
   expect totals(tab) == "£14 90 of 80 kg" and tab.count(css(".totals.refused")) == 1

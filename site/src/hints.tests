@@ -28,7 +28,7 @@ test "a hint that's overtaken by a move is dropped" {
   expect heading(tab) == "Red’s turn"
 }
 
-test "a hint that's overtaken by Undo is dropped too" {
+test "a hint that's overtaken by Undo is dropped" {
   tab = open_game()
   play(tab, "Snip the bathtub from the tandem")
   tab.click("Hint")

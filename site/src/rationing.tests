@@ -29,7 +29,7 @@ fn after(rations: (Int, Int)?, moves: [Text]) -> BrowserTab {
 
 fn whose_turn(tab: BrowserTab) -> List<Text> { tab.texts(css(".to-move span")) }
 
-test "each snip spends one, and then Blue has to lift" {
+test "each snip spends one of a ration, and a player who has spent them all has to lift" {
   tab = after((2, 2), [])
   for at, (left, counts) in [(1, [1, 2]), (1, [1, 1]), (0, [0, 1]), (0, [0, 0])] {
     traced = trace(tab, four_snips[at])
@@ -57,7 +57,7 @@ test "a snip that's refused says why, and changes nothing, and Hint names a lift
   expect becomes_true(2s, () => tab.is_visible("Lift it"))
 }
 
-test "three pieces win a snip back, which a reload keeps and Undo takes away" {
+test "a lift of three pieces wins a snip back, which a reload keeps and Undo takes away" {
   tab = after((2, 2), four_snips)
   traced = trace(tab, "Lift the oil drum")
   expect traced.has("Wins a snip back, leaving 1 of 2.")
@@ -72,13 +72,13 @@ test "three pieces win a snip back, which a reload keeps and Undo takes away" {
   expect snips(tab) == ["0 of 2", "0 of 2"] and whose_turn(tab) == ["Blue"]
 }
 
-test "two pieces win nothing back" {
+test "a lift of two pieces wins no snip back" {
   tab = after((2, 2), four_snips + ["Lift the pram"])
   expect log(tab)[0] == "Blue lifted the pram and the garden gate for £12."
   expect snips(tab) == ["0 of 2", "0 of 2"]
 }
 
-test "nor do three, if the ration is full" {
+test "a lift of three pieces wins no snip back if the ration is full" {
   tab = after((2, 2), [])
   expect not trace(tab, "Lift the oil drum").any(remark => remark.contains("snip"))
   play(tab, "Lift the oil drum")

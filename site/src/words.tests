@@ -160,6 +160,10 @@ test "a forecast is what making the move shows, all through a game" (
   expect_true_forecasts(rationed(Game { heap: deal(number), turn: :left, limit }, rations), picks)
 }
 
-test "that holds on odd heaps too" (jumble: Jumble, rations: Rations?, picks: [u8; 14]) {
+test "a forecast is what making the move shows, on odd heaps" (
+  jumble: Jumble,
+  rations: Rations?,
+  picks: [u8; 14],
+) {
   expect_true_forecasts(rationed(jumble.game(), rations), picks)
 }

@@ -23,7 +23,7 @@ test "a load that's too heavy is red" {
   expect scene.crane.reading == 135
 }
 
-test "the same load overloads the dial, or is green, by the game's own crane" {
+test "a load overloads the dial, or is green, by the game's own crane" {
   (limit, is_too_heavy) = each((130, true), (140, false))
   game = Game { ..sample(), limit }
   scene = traced(still(game), game, :lift(3))

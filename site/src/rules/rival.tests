@@ -65,7 +65,7 @@ fn expect_best_choice(game: Game, rival: Rival) {
   expect plain_lead(game, chosen, 1, rival.sight) == leads.max()
 }
 
-test "a rival's move is as good as any that a plain search finds" (
+test "on odd heaps, a rival's move is as good as any that a plain search finds" (
   jumble: Jumble,
   rations: Rations?,
   rival: Rival,
@@ -73,9 +73,7 @@ test "a rival's move is as good as any that a plain search finds" (
   expect_best_choice(rationed(jumble.game(), rations), rival)
 }
 
-test "that holds through whole games too" {
-  rations = each(none, some(usual_rations), some(Rations { left: 0, right: 1 }))
-  var game = rationed(Game { heap: deal(each(1..=4)), turn: :left, limit: 100 }, rations)
+fn expect_best_choices_to_the_end(take game: Game) {
   while choose(game, :nipper) is some(move) {
     expect_best_choice(game, :nipper)
     expect_best_choice(game, :mags)
@@ -83,15 +81,16 @@ test "that holds through whole games too" {
   }
 }
 
-test "and with the smallest crane and the largest" {
+test "through whole games, a rival's move is as good as any that a plain search finds" {
+  rations = each(none, some(usual_rations), some(Rations { left: 0, right: 1 }))
+  plain = Game { heap: deal(each(1..=4)), turn: :left, limit: 100 }
+  expect_best_choices_to_the_end(rationed(plain, rations))
+}
+
+test "with the smallest crane and the largest, a rival's move is as good as a plain search's" {
   set_time_limit(120s)
   plain = Game { heap: deal(each(2, 74)), turn: :left, limit: each(80, 150) }
-  var game = rationed(plain, each(none, some(usual_rations)))
-  while choose(game, :nipper) is some(move) {
-    expect_best_choice(game, :nipper)
-    expect_best_choice(game, :mags)
-    expect game.play(move)
-  }
+  expect_best_choices_to_the_end(rationed(plain, each(none, some(usual_rations))))
 }
 
 // The first rival's total lead over some heaps, each of which is played from both sides.
@@ -111,13 +110,13 @@ fn lead_over(first: Rival, second: Rival, heaps: Int, rations: Rations? = none) 
   lead
 }
 
-test "each rival beats the one before" {
+test "with unlimited snips, each rival beats the next weaker one" {
   set_time_limit(120s)
   expect lead_over(:mags, :nipper, 10) > 0
   expect lead_over(:keeper, :mags, 4) > 0
 }
 
-test "that's so with two snips each, too" {
+test "with two snips each, each rival beats the next weaker one" {
   set_time_limit(120s)
   expect lead_over(:mags, :nipper, 50, rations: usual_rations) > 0
   expect lead_over(:keeper, :mags, 15, rations: usual_rations) > 0

@@ -17,7 +17,10 @@ test "a piece is counted once, whether it's in a loop or is reached by two route
 // There are few numbers, so that the hooks often meet.
 type Few = Int where 0 <= it <= 5
 
-test "it agrees with following every hook six times over" (pairs: List<(Few, Few)>, start: Few) {
+test "what's reachable is what following every hook six times over finds" (
+  pairs: List<(Few, Few)>,
+  start: Few,
+) {
   hooks = pairs.map(((from, to)) => Hook { from, to })
   var is_up = [false; 6]
   is_up[start] = true

@@ -4,7 +4,7 @@ import ../playing { heading, log, open_game, outlasts_a_lift }
 
 with test_tabs
 
-test "a move can be made with the keys alone, and the arrows carry on from where it was" {
+test "the arrow keys lead to a move, and carry on from where it was once it's made" {
   tab = open_game()
   tab.press("down")
   expect tab.is_focused("Lift the anchor") and tab.texts(css(".totals")) == ["£12 55 of 100 kg"]
